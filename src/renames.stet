@@ -1,0 +1,76 @@
+// The table that maps each old key to its replacement.
+import ./syntax { Key }
+
+pub data Rename { old_key: Key, new_key: Key }
+
+pub type Table { pub readonly renames: List<Rename> }
+
+pub data InvalidTable { line_number: Int, problem: Problem }
+
+pub type Problem =
+  | not_two_keys
+  | not_a_key(word: Text)
+  | repeated(key: Text, first_line_number: Int)
+  | chain(keys: List<Text>)
+  | cycle(keys: List<Text>)
+
+pub fn Problem.message(self) -> Text {
+  match self {
+    :not_two_keys => "expected an old key and its replacement"
+    :not_a_key(word) => "{word} isn't a key, which has only ASCII letters, digits and _ - . $ @"
+    :repeated(key, first_line_number) =>
+      "{key} already has a replacement, on line {first_line_number}"
+    :chain(keys) => "the replacements form a chain: {keys.join(" -> ")}"
+    :cycle(keys) => "the replacements form a cycle: {keys.join(" -> ")}"
+  }
+}
+
+data Row { rename: Rename, line_number: Int }
+
+// Reads a table that has an old key and its replacement on each line, and `#` comments.
+pub fn parse(text: Str) -> Table {
+  var rows = Map<List<u8>, Row>()
+  for index, line in text.trim_prefix("\u{feff}").lines() {
+    line_number = index + 1
+    (content, _) = line.cut('#')
+    if content.is_blank() { continue }
+
+    rename = parse_rename(content) catch problem { fail InvalidTable { line_number, problem } }
+    if rows.get(rename.old_key) is some(first) {
+      problem = Problem.repeated(rename.old_key.utf8_lossy(), first.line_number)
+      fail InvalidTable { line_number, problem }
+    }
+
+    rows[rename.old_key] = Row { rename, line_number }
+  }
+
+  for _, row in rows {
+    if rows.has(row.rename.new_key) {
+      fail InvalidTable { line_number: row.line_number, problem: trace_from(row.rename, rows) }
+    }
+  }
+
+  Table { renames: rows.map((_, row) => row.rename) }
+}
+
+fn parse_rename(content: Str) -> Rename {
+  [old_word, new_word] = content.words().list() else fail Problem.not_two_keys
+  Rename { old_key: parse_key(old_word), new_key: parse_key(new_word) }
+}
+
+fn parse_key(word: Str) -> Key { Key.of(copy word.bytes) else fail Problem.not_a_key(word) }
+
+// Follows the replacements until they end or come back to a key, to show the operator the whole
+// chain or cycle.
+fn trace_from(first: Rename, rows: Map<List<u8>, Row>) -> Problem {
+  var keys: List<Text> = [first.old_key.utf8_lossy()]
+  var seen = Set.of([first.old_key])
+  var key = first.new_key
+  loop {
+    keys.push(key.utf8_lossy())
+    if seen.has(key) { return :cycle(keys) }
+    next = rows.get(key) else return :chain(keys)
+    seen.add(copy key)
+    key = next.rename.new_key
+  }
+}

@@ -1,0 +1,54 @@
+// Returns the table's renames, or why it's refused.
+fn outcome(text: Str) -> Text {
+  parsed = parse(text) catch e { return "{e.line_number}: {e.problem.message()}" }
+  parsed.renames.map(it => "{it.old_key.utf8_lossy()}={it.new_key.utf8_lossy()}").join(" ")
+}
+
+test "a table has a pair of keys on each line" {
+  expect outcome("ssl tls\nlog.level\tlog-level\n$a $b") == "ssl=tls log.level=log-level $a=$b"
+  expect outcome("\u{feff}# Version 2\r\n\r\n  a   b  # why\r\n") == "a=b"
+  expect outcome("") == ""
+}
+
+test "two keys may have the same replacement" { expect outcome("a c\nb c") == "a=c b=c" }
+
+test "a key may be part of another key or of a replacement" {
+  expect outcome("ssl ssl_mode\nssl_key key") == "ssl=ssl_mode ssl_key=key"
+}
+
+test "a line that isn't two keys is refused" {
+  expect outcome(each("a b\nc", "a b\nc d e")) == "2: expected an old key and its replacement"
+  word = each("\"b\"", "b/c", "b;", "é")
+  expect outcome("a {word}")
+    == "1: {word} isn't a key, which has only ASCII letters, digits and _ - . $ @"
+}
+
+test "a key that's listed twice is refused" {
+  expect outcome("a b\n\na c") == "3: a already has a replacement, on line 1"
+}
+
+test "a chain is refused, in either order" {
+  expect outcome("a b\nb c\nc d") == "1: the replacements form a chain: a -> b -> c -> d"
+  expect outcome("b c\na b") == "2: the replacements form a chain: a -> b -> c"
+}
+
+test "a cycle is refused" {
+  expect outcome("a a") == "1: the replacements form a cycle: a -> a"
+  expect outcome("x y\na b\nb a") == "2: the replacements form a cycle: a -> b -> a"
+  expect outcome("a b\nb c\nc b") == "1: the replacements form a cycle: a -> b -> c -> b"
+}
+
+type Name = a | b | c | d | e
+
+test "a table is accepted unless a key repeats or is also a replacement" (pairs: [(Name, Name)]) {
+  text = pairs.map(((from, to)) => "{from.name} {to.name}\n").join("")
+  is_valid = pairs.all(((from, to)) => {
+    pairs.count(other => other.0 == from) == 1 and not pairs.any(other => other.0 == to)
+  })
+
+  if is_valid {
+    expect outcome(text) == pairs.map(((from, to)) => "{from.name}={to.name}").join(" ")
+  } else {
+    expect parse(text) fails InvalidTable { .. }
+  }
+}
