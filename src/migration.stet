@@ -1,0 +1,47 @@
+// Migrates the text of one file.
+import extra/multi_search
+import ./renames { Table }
+import ./syntax { State }
+
+pub type Migrator { pub readonly table: Table, searcher: multi_search.Searcher }
+
+// Returns none if the table is too large for the searcher.
+pub fn Migrator.new(take table: Table) -> Migrator? {
+  old_keys = table.renames.map(rename => rename.old_key[..])
+  searcher = try multi_search.compile(old_keys, :longest, ignore_case: false)
+  Migrator { table, searcher }
+}
+
+// `start` and `line_number` say where the old key is in the original text, and `rename_index` is
+// its place in the table.
+pub data Rewrite { start: Size, line_number: Int, rename_index: Size }
+
+pub data Migration { text: List<u8>, rewrites: List<Rewrite> }
+
+// Replaces each old key that's a whole word outside strings and comments.
+pub fn Migrator.migrate(self, text: [u8]) -> Migration {
+  var migrated = List<u8>(), rewrites = List<Rewrite>()
+  var at = 0, state = State.start, line_number = 1
+
+  // A key lies within one word, so if a word is a key, it's the leftmost and longest match there.
+  while @searcher.find(text, at) is some(found) {
+    gap = text[at..found.start]
+    migrated.extend(gap)
+    state = syntax.advance(state, gap)
+    line_number += gap.count(byte => byte == '\n')
+
+    rename = @table.renames[found.index]
+    if state.key_may_start and syntax.key_may_end(text[found.end..]) {
+      migrated.extend(rename.new_key)
+      rewrites.push(Rewrite { start: found.start, line_number, rename_index: found.index })
+    } else {
+      migrated.extend(rename.old_key)
+    }
+
+    state = syntax.advance(state, rename.old_key)
+    at = found.end
+  }
+
+  migrated.extend(text[at..])
+  Migration { text: migrated, rewrites }
+}

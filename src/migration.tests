@@ -1,0 +1,89 @@
+const sample_table = "ssl tls\nssl_key ssl_private_key\nkey k\nlog log.file"
+
+fn migrator_for(table_text: Str) -> Migrator {
+  Migrator.new(renames.parse(table_text)) else panic("the table is small")
+}
+
+fn migrated(text: Str) -> Text { migrator_for(sample_table).migrate(text).text.utf8_lossy() }
+
+test migrated {
+  ""                          => ""
+  "ssl"                       => "tls"
+  "ssl on; log off;\r\n"      => "tls on; log.file off;\r\n"
+  "ssl_key=1,key:2"           => "ssl_private_key=1,k:2"
+  "<ssl>\n</ssl>"             => "<tls>\n</tls>"
+  "\u{feff}ssl on"            => "\u{feff}tls on"
+  `ssl "ssl" 'ssl' ssl # ssl` => `tls "ssl" 'ssl' tls # ssl`
+  `"a \" ssl" ssl`            => `"a \" ssl" tls`
+  "\"a\nssl\" ssl"            => "\"a\nssl\" tls"
+  "O'Brien ssl # don't ssl"   => "O'Brien tls # don't ssl"
+}
+
+test "a longer word, a path or another case isn't a key" {
+  text = each("openssl", "ssl_keys", "sslssl", "ssl.log", "$ssl", "éssl", "SSL", "/a/ssl", "ssl/a")
+  expect migrated(text) == text
+}
+
+test "an empty table rewrites nothing" {
+  expect migrator_for("").migrate("ssl") == Migration { text: "ssl".bytes, rewrites: [] }
+}
+
+test "bytes that aren't UTF-8 are kept" {
+  expect migrator_for(sample_table).migrate(concat([[0xff], " ssl"])).text
+    == concat([[0xff], " tls"])
+}
+
+test "lines are counted inside strings and comments too" {
+  rewrites = migrator_for(sample_table).migrate("ssl key\r\n# a\n\"b\n\"\n\nlog").rewrites
+  expect rewrites.map(it => (it.line_number, it.rename_index)) == [(1, 0), (1, 2), (6, 3)]
+}
+
+// A file is built from these pieces, so the right answer is known without reading it back. Each
+// piece has a separator after it.
+table Piece          | before: Str        | after: Str         | rewrites: Int {
+  short_key          | "ssl"              | "tls"              | 1
+  long_key           | "ssl_key"          | "ssl_private_key"  | 1
+  growing_key        | "log"              | "log.file"         | 1
+  section            | "<key></key>"      | "<k></k>"          | 2
+  key_against_string | `ssl"ssl"ssl`      | `tls"ssl"tls`      | 2
+  replacement        | "ssl_private_key"  | "ssl_private_key"  | 0
+  path               | "ssl/log/key"      | "ssl/log/key"      | 0
+  apostrophe         | "it's"             | "it's"             | 0
+  double_quoted      | `"ssl \" # ' log"` | `"ssl \" # ' log"` | 0
+  single_quoted      | `'ssl " key \\'`   | `'ssl " key \\'`   | 0
+  long_string        | "\"\nssl\n\""      | "\"\nssl\n\""      | 0
+  comment            | "# ssl ' \" log\n" | "# ssl ' \" log\n" | 0
+}
+
+table Separator | text: Str {
+  space         | " "
+  semicolon     | ";"
+  equals        | "="
+  newline       | "\n"
+  crlf          | "\r\n"
+}
+
+test "a file's keys are rewritten, each on its line" (pieces: [(Piece, Separator)]) {
+  var before = "", after = "", line_numbers = List<Int>()
+  for (piece, separator) in pieces {
+    line_numbers.grow_by(piece.rewrites, before.count("\n") + 1)
+    before += "{piece.before}{separator.text}"
+    after += "{piece.after}{separator.text}"
+  }
+
+  migration = migrator_for(sample_table).migrate(before)
+  expect migration.text == after.bytes
+  expect migration.rewrites.map(it => it.line_number) == line_numbers
+}
+
+// These go together in any order, so most texts aren't well formed.
+const fragments = [
+  "ssl", "_", "key", "log", " ", "\n", "\"", "'", "\\", "#", "/", "*", "<", ";", "é",
+]
+
+test "a second run changes nothing, whatever the text" (choices: [u8]) {
+  text = choices.map(choice => fragments[Int(choice) % fragments.size]).join("")
+  migrator = migrator_for(sample_table)
+  once = migrator.migrate(text).text
+  expect migrator.migrate(once) == Migration { text: once, rewrites: [] }
+}
