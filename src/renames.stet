@@ -64,13 +64,11 @@ fn parse_key(word: Str) -> Key { Key.of(copy word.bytes) else fail Problem.not_a
 // chain or cycle.
 fn trace_from(first: Rename, rows: Map<List<u8>, Row>) -> Problem {
   var keys: List<Text> = [first.old_key.utf8_lossy()]
-  var seen = Set.of([first.old_key])
-  var key = first.new_key
+  var seen = Set.of(keys), key = first.new_key
   loop {
     keys.push(key.utf8_lossy())
-    if seen.has(key) { return :cycle(keys) }
+    if not seen.add(key.utf8_lossy()) { return :cycle(keys) }
     next = rows.get(key) else return :chain(keys)
-    seen.add(copy key)
     key = next.rename.new_key
   }
 }
