@@ -1,30 +1,111 @@
-// migrate-directives TABLE
+// migrate-directives TABLE TREE
 import cli
 import io
+import printf
+import ./migration { Migrator, Rewrite }
 import ./renames
+import ./tree
 
-// Checks a table of deprecated configuration keys.
+// Shows the deprecated configuration keys in a tree of files, and their replacements.
 data Options {
   table_file: cli.File,  // a file with an old key and its replacement on each line
+  tree: cli.File,        // the folder to migrate
 }
 
-Options is cli.Cli { table_file as "TABLE" }
+Options is cli.Cli { table_file as "TABLE", tree as "TREE" }
 
 const program = "migrate-directives"
 
-fn warn(message: Str) { io.print_error("{program}: {message}") }
+// Why a run stopped, as a message for the operator.
+data Refusal { message: Text }
+
+type Totals { rewrites: Int = 0, files: Int = 0, failures: Int = 0 }
+
+fn warn(message: Str) {
+  io.print_error("{program}: {printf.replace_control_chars(message)}")
+}
+
+fn load_migrator(path: Path) -> Migrator {
+  table = renames.parse(io.read_text(path)) catch renames.InvalidTable(e) {
+    fail Refusal { message: "{path.display()}:{e.line_number}: {e.problem.message()}" }
+  }
+
+  Migrator.new(table) else fail Refusal { message: "{path.display()}: the table is too large" }
+}
+
+// Returns the file's rewrites.
+fn migrate_file(migrator: Migrator, entry: io.WalkEntry) -> List<Rewrite> {
+  if entry.stat.kind is not :file {
+    kind = if entry.stat.kind is :link { "a symbolic link" } else { "not a regular file" }
+    warn("skipped {entry.path.display()}: it's {kind}")
+    return []
+  }
+
+  original = io.read(entry.path)
+  if original.has(0) {
+    warn("skipped {entry.path.display()}: it's binary")
+    return []
+  }
+
+  migrator.migrate(original).rewrites
+}
+
+fn print_rewrites(table: renames.Table, path: Path, rewrites: [Rewrite]) {
+  file_name = printf.replace_control_chars(path.display())
+  io.with_stdout(
+    add => for rewrite in rewrites {
+      rename = table.renames[rewrite.rename_index]
+      add(concat([
+        "{file_name}:{rewrite.line_number}: ",
+        rename.old_key,
+        " -> ",
+        rename.new_key,
+        "\n",
+      ]))
+    }
+  )
+}
+
+// A file or folder that fails doesn't stop the others from being migrated.
+fn run(options: Options) -> Totals {
+  migrator = load_migrator(options.table_file.path())
+  listing = tree.list(options.tree.path(), options.table_file.path())
+  var totals = Totals { failures: listing.failures.size }
+  for failure in listing.failures { warn(failure.unquoted()) }
+
+  for entry in listing.entries {
+    rewrites = migrate_file(migrator, entry) catch e {
+      warn(e.unquoted())
+      totals.failures += 1
+      continue
+    }
+
+    if rewrites.is_empty() { continue }
+    print_rewrites(migrator.table, entry.path, rewrites)
+    totals.rewrites += rewrites.size
+    totals.files += 1
+  }
+
+  totals
+}
+
+fn Totals.summary(self) -> Text {
+  work = "{@rewrites.with_noun("key", "keys")} in {@files.with_noun("file", "files")}"
+  errors = if @failures == 0 { "" } else { ", with {@failures.with_noun("error", "errors")}" }
+  "would rewrite {work}{errors}"
+}
 
 fn main() -> u8 {
   options = cli.read<Options>(program) catch e { return cli.report(e) }
-  table_path = options.table_file.path()
-  _ = renames.parse(io.read_text(table_path)) catch e {
+  totals = run(options) catch e {
     warn(match e {
-      io.Error(reason) => reason.unquoted()
-      renames.InvalidTable(it) => "{table_path.display()}:{it.line_number}: {it.problem.message()}"
+      io.Error(failure) => failure.unquoted()
+      Refusal(refusal) => refusal.message
     })
 
     return 2
   }
 
-  0
+  io.print_error(totals.summary())
+  if totals.failures == 0 { 0 } else { 1 }
 }

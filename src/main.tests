@@ -1,19 +1,77 @@
 // These tests run the real main on a simulated machine.
-import server/scenarios { CommandResult, run_command, write_file }
+import file_details
+import server/scenarios { CommandResult, read_file, run_command, write_file }
+
+const main_before = "ssl on; # ssl\nname \"log\";\nlog off;\n"
+const site_before = "\n\nssl off;\n"
+const report = """
+  etc/main.conf:1: ssl -> tls
+  etc/main.conf:3: log -> log_file
+  etc/sites/a.conf:3: ssl -> tls
+
+  """
 
 fn with_tool(scene: fn()) {
-  scenarios.run(main, autostart: false, files: [("table", "ssl tls\nlog log_file\n")], scene)
+  scenarios.run(main, autostart: false, () => {
+    write_file("table", "ssl tls\nlog log_file\n")
+    write_file("etc/main.conf", main_before)
+    write_file("etc/plain.conf", "# ssl\nport 80;\n")
+    write_file("etc/sites/a.conf", site_before)
+    scene()
+  })
 }
 
 fn refusal(message: Str) -> CommandResult {
   CommandResult { exit_code: 2, stderr: "migrate-directives: {message}\n" }
 }
 
+test "a dry run shows each rewrite with its file and line" with scenarios {
+  with_tool(() => {
+    expect run_command("table etc")
+      == CommandResult { stdout: report, stderr: "would rewrite 3 keys in 2 files\n" }
+    expect read_file("etc/main.conf") == main_before
+  })
+}
+
 test "a table that's missing or has a chain is refused" with scenarios {
   with_tool(() => {
     write_file("chain", "a b\nb c\n")
-    expect run_command("table") == CommandResult {}
-    expect run_command("chain") == refusal("chain:1: the replacements form a chain: a -> b -> c")
-    expect run_command("missing") == refusal("missing: no such file or folder")
+    expect run_command("chain etc")
+      == refusal("chain:1: the replacements form a chain: a -> b -> c")
+    expect run_command("missing etc") == refusal("missing: no such file or folder")
+  })
+}
+
+test "a tree that's missing or isn't a folder is refused" with scenarios {
+  with_tool(() => {
+    expect run_command("table missing") == refusal("missing: no such file or folder")
+    expect run_command("table etc/main.conf") == refusal("etc/main.conf: it isn't a folder")
+  })
+}
+
+test "hidden files are migrated, but not the table, version control or binaries" with scenarios {
+  with_tool(() => {
+    write_file("web/.htaccess", "ssl on\n")
+    write_file("web/table", "ssl tls\n")
+    write_file("web/a/.git/config", "ssl on\n")
+    write_file("web/logo.png", "ssl \u{0}")
+    expect run_command("web/table web") == CommandResult {
+      stdout: "web/.htaccess:1: ssl -> tls\n",
+      stderr: "migrate-directives: skipped web/logo.png: it's binary\n"
+        + "would rewrite 1 key in 1 file\n",
+    }
+  })
+}
+
+test "a file or a folder that can't be read doesn't stop the others" with scenarios {
+  with_tool(() => {
+    name = each("main.conf", "sites")
+    denied = "etc/{name}"
+    file_details.chmod("etc/{name}", 0)
+    run = run_command("table etc")
+    expect run.exit_code == 1
+    expect run.stdout.lines() == report.lines().filter(line => not line.starts_with(denied))
+    expect run.stderr.starts_with("migrate-directives: {denied}: access is denied\n")
+    expect run.stderr.ends_with(" in 1 file, with 1 error\n")
   })
 }

@@ -14,6 +14,24 @@ expect_exit() {
   fi
 }
 
+printf 'ssl tls\n' > table
+mkdir -p etc/available etc/enabled outside
+printf '# ssl\nssl on;\n' > etc/available/site
+printf 'ssl on;\n' > outside/other
+ln -s ../available/site etc/enabled/site
+ln -s ../outside etc/outside
+mkfifo etc/pipe
+
 printf 'a b\nb a\n' > cycle
-expect_exit 2 cycle
+expect_exit 2 cycle etc
 grep -qF 'a -> b -> a' err
+
+# Links aren't followed, and a pipe isn't opened.
+expect_exit 0 table etc
+echo 'etc/available/site:2: ssl -> tls' | diff - out
+diff - err <<END
+migrate-directives: skipped etc/enabled/site: it's a symbolic link
+migrate-directives: skipped etc/outside: it's a symbolic link
+migrate-directives: skipped etc/pipe: it's not a regular file
+would rewrite 1 key in 1 file
+END

@@ -1,0 +1,35 @@
+// Finds the files of a tree that are to be migrated.
+import io
+
+// Rewriting what's in these would damage the tree's history.
+const version_control_names = [".git", ".hg", ".svn"]
+
+fn is_version_control(name: Str) -> Bool { version_control_names.has(base_name(name)) }
+
+fn base_name(name: Str) -> Str {
+  (before, after) = name.cut_last('/')
+  after else before
+}
+
+// `entries` has the files, and also links and other things that the operator should hear were
+// skipped. `failures` has the folders that couldn't be read.
+pub data Listing { entries: List<io.WalkEntry>, failures: List<io.Error> }
+
+// The table is left out, since migrating it would turn each of its lines into a cycle.
+pub fn list(top: Path, table_path: Path) -> Listing {
+  table_stat = io.stat(table_path) else fail io.error(table_path, :missing)
+  var failures = List<io.Error>()
+  var entries = io.walk(
+    top,
+    enter: name => not is_version_control(name),
+    on_failure: (_, failure) => failures.push(failure),
+  )
+
+  entries.retain(entry => {
+    entry.stat.kind is not :folder
+      and not entry.stat.is_same_file(table_stat)
+      and not is_version_control(entry.name)
+  })
+
+  Listing { entries, failures }
+}
