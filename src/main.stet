@@ -1,13 +1,16 @@
-// migrate-directives TABLE TREE
+// migrate-directives [--write] TABLE TREE
 import cli
 import io
 import printf
+import ./backups
 import ./migration { Migrator, Rewrite }
 import ./renames
 import ./tree
 
-// Shows the deprecated configuration keys in a tree of files, and their replacements.
+// Rewrites deprecated configuration keys across a tree of files, outside strings and comments.
+// Without --write, it only shows what would change.
 data Options {
+  write: Bool,           // rewrite the files, and keep a backup of each as FILE.bak
   table_file: cli.File,  // a file with an old key and its replacement on each line
   tree: cli.File,        // the folder to migrate
 }
@@ -33,8 +36,8 @@ fn load_migrator(path: Path) -> Migrator {
   Migrator.new(table) else fail Refusal { message: "{path.display()}: the table is too large" }
 }
 
-// Returns the file's rewrites.
-fn migrate_file(migrator: Migrator, entry: io.WalkEntry) -> List<Rewrite> {
+// Returns the file's rewrites, which have been saved if `write` is true.
+fn migrate_file(migrator: Migrator, top: Path, entry: io.WalkEntry, write: Bool) -> List<Rewrite> {
   if entry.stat.kind is not :file {
     kind = if entry.stat.kind is :link { "a symbolic link" } else { "not a regular file" }
     warn("skipped {entry.path.display()}: it's {kind}")
@@ -47,7 +50,12 @@ fn migrate_file(migrator: Migrator, entry: io.WalkEntry) -> List<Rewrite> {
     return []
   }
 
-  migrator.migrate(original).rewrites
+  migrated = migrator.migrate(original)
+  if write and not migrated.rewrites.is_empty() {
+    backups.replace_file(top, entry.name, original, migrated.text)
+  }
+
+  migrated.rewrites
 }
 
 fn print_rewrites(table: renames.Table, path: Path, rewrites: [Rewrite]) {
@@ -69,12 +77,13 @@ fn print_rewrites(table: renames.Table, path: Path, rewrites: [Rewrite]) {
 // A file or folder that fails doesn't stop the others from being migrated.
 fn run(options: Options) -> Totals {
   migrator = load_migrator(options.table_file.path())
-  listing = tree.list(options.tree.path(), options.table_file.path())
+  top = options.tree.path()
+  listing = tree.list(top, options.table_file.path())
   var totals = Totals { failures: listing.failures.size }
   for failure in listing.failures { warn(failure.unquoted()) }
 
   for entry in listing.entries {
-    rewrites = migrate_file(migrator, entry) catch e {
+    rewrites = migrate_file(migrator, top, entry, options.write) catch e {
       warn(e.unquoted())
       totals.failures += 1
       continue
@@ -89,10 +98,10 @@ fn run(options: Options) -> Totals {
   totals
 }
 
-fn Totals.summary(self) -> Text {
+fn Totals.summary(self, write: Bool) -> Text {
   work = "{@rewrites.with_noun("key", "keys")} in {@files.with_noun("file", "files")}"
   errors = if @failures == 0 { "" } else { ", with {@failures.with_noun("error", "errors")}" }
-  "would rewrite {work}{errors}"
+  if write { "rewrote {work}{errors}" } else { "would rewrite {work}{errors}" }
 }
 
 fn main() -> u8 {
@@ -106,6 +115,6 @@ fn main() -> u8 {
     return 2
   }
 
-  io.print_error(totals.summary())
+  io.print_error(totals.summary(options.write))
   if totals.failures == 0 { 0 } else { 1 }
 }

@@ -1,9 +1,12 @@
 // These tests run the real main on a simulated machine.
 import file_details
+import io
 import server/scenarios { CommandResult, read_file, run_command, write_file }
 
 const main_before = "ssl on; # ssl\nname \"log\";\nlog off;\n"
+const main_after = "tls on; # ssl\nname \"log\";\nlog_file off;\n"
 const site_before = "\n\nssl off;\n"
+const site_after = "\n\ntls off;\n"
 const report = """
   etc/main.conf:1: ssl -> tls
   etc/main.conf:3: log -> log_file
@@ -25,10 +28,54 @@ fn refusal(message: Str) -> CommandResult {
   CommandResult { exit_code: 2, stderr: "migrate-directives: {message}\n" }
 }
 
-test "a dry run shows each rewrite with its file and line" with scenarios {
+// A file that's written again gets another time or inode, even if its bytes are the same.
+fn file_stats() -> List<(Text, io.Stat)> {
+  io.walk("etc", _ => true).map(entry => (entry.name, entry.stat))
+}
+
+test "a dry run shows each rewrite with its file and line, and writes nothing" with scenarios {
   with_tool(() => {
+    stats = file_stats()
     expect run_command("table etc")
       == CommandResult { stdout: report, stderr: "would rewrite 3 keys in 2 files\n" }
+    expect file_stats() == stats
+  })
+}
+
+test "--write replaces the files that have rewrites, and keeps a backup of each" with scenarios {
+  with_tool(() => {
+    plain = io.stat("etc/plain.conf")
+    expect run_command("--write table etc")
+      == CommandResult { stdout: report, stderr: "rewrote 3 keys in 2 files\n" }
+    expect read_file("etc/main.conf") == main_after
+    expect read_file("etc/main.conf.bak") == main_before
+    expect read_file("etc/sites/a.conf") == site_after
+    expect read_file("etc/sites/a.conf.bak") == site_before
+    expect io.stat("etc/plain.conf") == plain
+    expect io.list_names("etc") == ["main.conf", "main.conf.bak", "plain.conf", "sites"]
+  })
+}
+
+test "a second run writes nothing" with scenarios {
+  with_tool(() => {
+    expect run_command("--write table etc").exit_code == 0
+    stats = file_stats()
+    expect run_command("--write table etc")
+      == CommandResult { stderr: "rewrote 0 keys in 0 files\n" }
+    expect file_stats() == stats
+  })
+}
+
+test "a file that can't be replaced isn't reported as rewritten" with scenarios {
+  with_tool(() => {
+    file_details.chmod("etc/main.conf", 0o444)
+    expect run_command("--write table etc") == CommandResult {
+      exit_code: 1,
+      stdout: "etc/sites/a.conf:3: ssl -> tls\n",
+      stderr: "migrate-directives: etc/main.conf: access is denied\n"
+        + "rewrote 1 key in 1 file, with 1 error\n",
+    }
+
     expect read_file("etc/main.conf") == main_before
   })
 }

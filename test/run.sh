@@ -35,3 +35,19 @@ migrate-directives: skipped etc/outside: it's a symbolic link
 migrate-directives: skipped etc/pipe: it's not a regular file
 would rewrite 1 key in 1 file
 END
+
+# A file keeps its mode, and its backup is no easier to read.
+chmod 600 etc/available/site
+expect_exit 0 --write table etc
+printf '# ssl\ntls on;\n' | diff - etc/enabled/site
+printf '# ssl\nssl on;\n' | diff - etc/available/site.bak
+printf 'ssl on;\n' | diff - outside/other
+test -L etc/enabled/site
+test "$(ls -l etc/available | grep -c '^-rw-------')" = 2
+
+# A link that's planted at a backup's name isn't written through.
+printf 'ssl on;\n' > etc/planted
+ln -s ../outside/new etc/planted.bak
+expect_exit 0 --write table etc
+printf 'ssl on;\n' | diff - etc/planted.bak.1
+test ! -e outside/new
