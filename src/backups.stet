@@ -18,16 +18,33 @@ fn path_in(top: Path, name: Str) -> Path {
   top.inside(name) else panic("the name comes from a walk of `top`")
 }
 
-// Copies the file to the first backup name that's free. The copy is durable when this returns.
-fn back_up(top: Path, name: Str) {
+// Returns whether `backup` is a copy of `original`, and makes it durable if so. A link won't do,
+// since it may lead to the very file that's about to be replaced.
+fn reuse_backup(backup: Path, original: [u8]) -> Bool {
+  stat = io.stat_no_follow(backup) else return false
+  if stat.kind is not :file or stat.size != original.size { return false }
+  if io.read(backup) != original { return false }
+  io.sync(backup)
+  io.sync_parent(backup)
+  true
+}
+
+// Copies the file to the first backup name that's free. If the latest backup is already a copy, as
+// after a run that was interrupted, that serves instead. The backup is durable when this returns.
+fn back_up(top: Path, name: Str, original: [u8]) {
   var number = 0
   while io.stat_no_follow(path_in(top, backup_name(name, number))) is not none { number += 1 }
+  if number > 0 and reuse_backup(path_in(top, backup_name(name, number - 1)), original) { return }
   file_details.copy_new(path_in(top, name), path_in(top, backup_name(name, number)))
 }
 
 // Replaces the file at `name` below `top`. Fails with `changed` if it no longer holds `original`,
 // so that nobody's edit is lost.
 pub fn replace_file(top: Path, name: Str, original: [u8], migrated: [u8]) {
-  back_up(top, name)
+  back_up(top, name, original)
   Snapshot { bytes: copy original }.replace_if_unchanged(path_in(top, name), migrated)
 }
+
+// A run that left this backup may have been interrupted just after it replaced the file. No later
+// run has anything to write there, so without this a power cut could bring the old keys back.
+pub fn sync_earlier_run(top: Path, backup: Str) { io.sync_parent(path_in(top, backup)) }

@@ -54,3 +54,31 @@ test "a file that was edited after it was read isn't replaced" {
   expect replace_file(".", "a", "old", "new") fails io.Error { reason: :changed, .. }
   expect io.read_text("a") == "edited"
 }
+
+test "a backup that's already a copy is reused, but a link to the file isn't" {
+  Fs.files["a"] = "old".bytes
+  Fs.files["a.bak"] = "old".bytes
+  replace_file(".", "a", "old", "new")
+  expect not io.exists("a.bak.1")
+
+  Fs.files["b"] = "1".bytes  // The link's own size is 1 too.
+  file_details.make_symlink("b", "b.bak")
+  replace_file(".", "b", "1", "2")
+  expect io.read_text("b.bak.1") == "1"
+}
+
+test "after a power cut, the file is the old one, or the new one with its backup" {
+  io.save("a", "old")
+
+  // Somebody may have just made a copy, which the disk hasn't saved yet.
+  if each(false, true) { io.save("a.bak", "old", durable: false) }
+
+  changes = each(0..=20)
+  Disk.power_loss_after = Disk.changes_tried + changes
+  replace_file(".", "a", "old", "new") catch _ {}
+  Disk.restart(each(0..10))
+
+  contents = io.read_text("a")
+  expect contents == "old" or (contents == "new" and io.read_text("a.bak") == "old")
+  if changes == 20 { expect contents == "new" }  // So no step was left out.
+}

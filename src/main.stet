@@ -38,6 +38,11 @@ fn load_migrator(path: Path) -> Migrator {
 
 // Returns the file's rewrites, which have been saved if `write` is true.
 fn migrate_file(migrator: Migrator, top: Path, entry: io.WalkEntry, write: Bool) -> List<Rewrite> {
+  if backups.is_backup(entry.name) {
+    if write { backups.sync_earlier_run(top, entry.name) }
+    return []
+  }
+
   if entry.stat.kind is not :file {
     kind = if entry.stat.kind is :link { "a symbolic link" } else { "not a regular file" }
     warn("skipped {entry.path.display()}: it's {kind}")
@@ -78,6 +83,9 @@ fn print_rewrites(table: renames.Table, path: Path, rewrites: [Rewrite]) {
 fn run(options: Options) -> Totals {
   migrator = load_migrator(options.table_file.path())
   top = options.tree.path()
+
+  // Runs that write take turns. The slash makes the lock fail if the folder is missing.
+  _lock = if options.write { some(io.lock("{top}/")) } else { none }
   listing = tree.list(top, options.table_file.path())
   var totals = Totals { failures: listing.failures.size }
   for failure in listing.failures { warn(failure.unquoted()) }

@@ -1,7 +1,9 @@
 // These tests run the real main on a simulated machine.
 import file_details
 import io
-import server/scenarios { CommandResult, read_file, run_command, write_file }
+import server/scenarios {
+  CommandResult, check_all_or_nothing, check_concurrent, read_file, run_command, write_file,
+}
 
 const main_before = "ssl on; # ssl\nname \"log\";\nlog off;\n"
 const main_after = "tls on; # ssl\nname \"log\";\nlog_file off;\n"
@@ -92,6 +94,7 @@ test "a table that's missing or has a chain is refused" with scenarios {
 test "a tree that's missing or isn't a folder is refused" with scenarios {
   with_tool(() => {
     expect run_command("table missing") == refusal("missing: no such file or folder")
+    expect run_command("--write table missing") == refusal("missing/: no such file or folder")
     expect run_command("table etc/main.conf") == refusal("etc/main.conf: it isn't a folder")
   })
 }
@@ -120,5 +123,17 @@ test "a file or a folder that can't be read doesn't stop the others" with scenar
     expect run.stdout.lines() == report.lines().filter(line => not line.starts_with(denied))
     expect run.stderr.starts_with("migrate-directives: {denied}: access is denied\n")
     expect run.stderr.ends_with(" in 1 file, with 1 error\n")
+  })
+}
+
+// The dry run shows whether the file is migrated. Its backup is compared once a rerun has finished.
+test "after a kill, a power cut or a failing disk, another run finishes the job" with scenarios {
+  with_tool(() => check_all_or_nothing("--write table etc/sites", reads: ["table etc/sites"]))
+}
+
+test "two runs that write act as if one ran after the other" with scenarios {
+  with_tool(() => {
+    write_file("other", "tls secure\nport listen\n")
+    check_concurrent("--write table etc", each("--write table etc", "--write other etc"))
   })
 }

@@ -1,7 +1,6 @@
 // Finds the files of a tree that are to be migrated.
 import file_trees
 import io
-import ./backups
 
 // Rewriting what's in these would damage the tree's history.
 const version_control_names = [".git", ".hg", ".svn"]
@@ -18,7 +17,7 @@ fn base_name(name: Str) -> Str {
 pub data Listing { entries: List<io.WalkEntry>, failures: List<io.Error> }
 
 // The table is left out, since migrating it would turn each of its lines into a cycle. So are
-// backups, and the temporary files that a killed run may have left.
+// the temporary files that a killed run may have left.
 pub fn list(top: Path, table_path: Path) -> Listing {
   table_stat = io.stat(table_path) else fail io.error(table_path, :missing)
   var failures = List<io.Error>()
@@ -32,7 +31,6 @@ pub fn list(top: Path, table_path: Path) -> Listing {
     entry.stat.kind is not :folder
       and not entry.stat.is_same_file(table_stat)
       and not is_version_control(entry.name)
-      and not backups.is_backup(entry.name)
       and not file_trees.is_unfinished(base_name(entry.name))
   })
 
