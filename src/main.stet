@@ -5,6 +5,7 @@ import printf
 import ./backups
 import ./migration { Migrator, Rewrite }
 import ./renames
+import ./syntax
 import ./tree
 
 // Rewrites deprecated configuration keys across a tree of files, outside strings and comments.
@@ -19,7 +20,7 @@ Options is cli.Cli { table_file as "TABLE", tree as "TREE" }
 
 const program = "migrate-directives"
 
-// Why a run stopped, as a message for the operator.
+// Why a table or a file was refused, as a message for the operator.
 data Refusal { message: Text }
 
 type Totals { rewrites: Int = 0, files: Int = 0, failures: Int = 0 }
@@ -53,6 +54,14 @@ fn migrate_file(migrator: Migrator, top: Path, entry: io.WalkEntry, write: Bool)
   if original.has(0) {
     warn("skipped {entry.path.display()}: it's binary")
     return []
+  }
+
+  // A stray quote turns the strings after it inside out, so no rewrite could be trusted.
+  if syntax.unclosed_line_number(original) is some(line_number)
+      and migrator.is_mentioned_in(original) {
+    fail Refusal {
+      message: "{entry.path.display()}:{line_number}: a string is never closed, so the file was left alone",
+    }
   }
 
   migrated = migrator.migrate(original)
@@ -92,7 +101,11 @@ fn run(options: Options) -> Totals {
 
   for entry in listing.entries {
     rewrites = migrate_file(migrator, top, entry, options.write) catch e {
-      warn(e.unquoted())
+      warn(match e {
+        io.Error(failure) => failure.unquoted()
+        Refusal(refusal) => refusal.message
+      })
+
       totals.failures += 1
       continue
     }

@@ -137,3 +137,18 @@ test "two runs that write act as if one ran after the other" with scenarios {
     check_concurrent("--write table etc", each("--write table etc", "--write other etc"))
   })
 }
+
+test "a file with an old key and a string that's never closed is left alone" with scenarios {
+  with_tool(() => {
+    broken = "ssl on;\nname \"a;\nbanner \"use ssl here\";\n"
+    write_file("web/broken", broken)
+    write_file("web/README", "A 19\" rack has no old keys.\n")
+    expect run_command("--write table web") == CommandResult {
+      exit_code: 1,
+      stderr: "migrate-directives: web/broken:3: a string is never closed, so the file was left alone\n"
+        + "rewrote 0 keys in 0 files, with 1 error\n",
+    }
+
+    expect read_file("web/broken") == broken
+  })
+}

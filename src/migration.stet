@@ -45,3 +45,15 @@ pub fn Migrator.migrate(self, text: [u8]) -> Migration {
   migrated.extend(text[at..])
   Migration { text: migrated, rewrites }
 }
+
+// Returns whether an old key stands by itself anywhere, even in a string or a comment.
+pub fn Migrator.is_mentioned_in(self, text: [u8]) -> Bool {
+  var at = 0
+  while @searcher.find(text, at) is some(found) {
+    follows_word = text.get(found.start - 1) is some(byte) and syntax.is_key_byte(byte)
+    if not follows_word and syntax.key_may_end(text[found.end..]) { return true }
+    at = found.end
+  }
+
+  false
+}

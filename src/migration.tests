@@ -38,6 +38,12 @@ test "lines are counted inside strings and comments too" {
   expect rewrites.map(it => (it.line_number, it.rename_index)) == [(1, 0), (1, 2), (6, 3)]
 }
 
+test "a key is mentioned wherever it stands by itself" {
+  migrator = migrator_for(sample_table)
+  expect migrator.is_mentioned_in(each("ssl", `openssl "ssl`, "# log", "\u{feff}key"))
+  expect not migrator.is_mentioned_in(each("", "openssl", `"logs`))
+}
+
 // A file is built from these pieces, so the right answer is known without reading it back. Each
 // piece has a separator after it.
 table Piece          | before: Str        | after: Str         | rewrites: Int {

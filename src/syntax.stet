@@ -69,3 +69,14 @@ pub fn key_may_end(rest: [u8]) -> Bool {
   next = rest.first() else return true
   not is_word_byte(next) and next != '/'
 }
+
+// If the text ends inside a string, returns the line on which that began.
+pub fn unclosed_line_number(text: [u8]) -> Int? {
+  var state = State.start, opened_at = 0
+  for at, byte in text {
+    if not state.is_protected { opened_at = at }
+    state = next_state(state, byte)
+  }
+
+  if state.must_close { 1 + text[..opened_at].count(byte => byte == '\n') } else { none }
+}

@@ -43,3 +43,11 @@ test "a key ends where its word does, unless a path goes on" {
   expect key_may_end(each("", " on", ";", "=1", ": 1", ">", "\r\n", "#", `"a"`))
   expect not key_may_end(each("s", "_a", "-a", ".conf", "2", "@a", "é", "/a"))
 }
+
+test unclosed_line_number {
+  "a \"b\"\n# it's" => none
+  "\"a\"\n\"b\nc"   => 2
+  "# a\n\n'"        => 3
+  `"a\"`            => 1
+  `'a\`             => 1
+}
