@@ -1,7 +1,7 @@
 # Notes
 
 ## Open questions about the spec
-- **Which configuration language?** The spec names none. Comments run from `#` to the end of the line, as in nginx and Apache. Strings are in double or single quotes, and have backslash escapes.
+- **Which configuration language?** The spec names none. Comments run from `#` to the end of the line, as in nginx and Apache, and `--comments` adds those of C or of INI files. Strings are in double or single quotes, and have backslash escapes.
 - **Is an old key rewritten where it's used as a value?** The spec exempts only strings and comments, so yes: a whole word is rewritten wherever it stands on its line. Part of a longer word or of a path isn't a key.
 - **What if a backup is already there?** It may be the only copy of an earlier version, so it's kept, and the new backup gets a number.
 

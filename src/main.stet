@@ -1,22 +1,25 @@
-// migrate-directives [--write] TABLE TREE
+// migrate-directives [--write] [--comments STYLE] TABLE TREE
 import cli
 import io
 import printf
 import ./backups
 import ./migration { Migrator, Rewrite }
 import ./renames
-import ./syntax
+import ./syntax { CommentStyle }
 import ./tree
 
 // Rewrites deprecated configuration keys across a tree of files, outside strings and comments.
 // Without --write, it only shows what would change.
 data Options {
-  write: Bool,           // rewrite the files, and keep a backup of each as FILE.bak
-  table_file: cli.File,  // a file with an old key and its replacement on each line
-  tree: cli.File,        // the folder to migrate
+  write: Bool,                     // rewrite the files, and keep a backup of each as FILE.bak
+  comments: CommentStyle = :hash,  // besides #, c has // and /* */ comments, and ini has ;
+  table_file: cli.File,            // a file with an old key and its replacement on each line
+  tree: cli.File,                  // the folder to migrate
 }
 
-Options is cli.Cli { table_file as "TABLE", tree as "TREE" }
+Options is cli.Cli {
+  comments as "--comments STYLE", table_file as "TABLE", tree as "TREE"
+}
 
 const program = "migrate-directives"
 
@@ -29,12 +32,13 @@ fn warn(message: Str) {
   io.print_error("{program}: {printf.replace_control_chars(message)}")
 }
 
-fn load_migrator(path: Path) -> Migrator {
+fn load_migrator(path: Path, style: CommentStyle) -> Migrator {
   table = renames.parse(io.read_text(path)) catch renames.InvalidTable(e) {
     fail Refusal { message: "{path.display()}:{e.line_number}: {e.problem.message()}" }
   }
 
-  Migrator.new(table) else fail Refusal { message: "{path.display()}: the table is too large" }
+  Migrator.new(table, style)
+    else fail Refusal { message: "{path.display()}: the table is too large" }
 }
 
 // Returns the file's rewrites, which have been saved if `write` is true.
@@ -57,11 +61,10 @@ fn migrate_file(migrator: Migrator, top: Path, entry: io.WalkEntry, write: Bool)
   }
 
   // A stray quote turns the strings after it inside out, so no rewrite could be trusted.
-  if syntax.unclosed_line_number(original) is some(line_number)
+  if syntax.unclosed_line_number(migrator.style, original) is some(line_number)
       and migrator.is_mentioned_in(original) {
-    fail Refusal {
-      message: "{entry.path.display()}:{line_number}: a string is never closed, so the file was left alone",
-    }
+    place = "{entry.path.display()}:{line_number}"
+    fail Refusal { message: "{place}: not migrated, as a string or a comment is never closed" }
   }
 
   migrated = migrator.migrate(original)
@@ -90,7 +93,7 @@ fn print_rewrites(table: renames.Table, path: Path, rewrites: [Rewrite]) {
 
 // A file or folder that fails doesn't stop the others from being migrated.
 fn run(options: Options) -> Totals {
-  migrator = load_migrator(options.table_file.path())
+  migrator = load_migrator(options.table_file.path(), options.comments)
   top = options.tree.path()
 
   // Runs that write take turns. The slash makes the lock fail if the folder is missing.

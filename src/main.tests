@@ -145,10 +145,20 @@ test "a file with an old key and a string that's never closed is left alone" wit
     write_file("web/README", "A 19\" rack has no old keys.\n")
     expect run_command("--write table web") == CommandResult {
       exit_code: 1,
-      stderr: "migrate-directives: web/broken:3: a string is never closed, so the file was left alone\n"
+      stderr: "migrate-directives: web/broken:3: not migrated, as a string or a comment is never closed\n"
         + "rewrote 0 keys in 0 files, with 1 error\n",
     }
 
     expect read_file("web/broken") == broken
+  })
+}
+
+test "--comments says which comments the files have" with scenarios {
+  with_tool(() => {
+    write_file("web/a", "// ssl\n; log\n# ssl\n")
+    expect run_command("table web").stdout == "web/a:1: ssl -> tls\nweb/a:2: log -> log_file\n"
+    expect run_command("--comments c table web").stdout == "web/a:2: log -> log_file\n"
+    expect run_command("--comments ini table web").stdout == "web/a:1: ssl -> tls\n"
+    expect run_command("--comments lua table web").exit_code == 2
   })
 }

@@ -1,15 +1,19 @@
 // Migrates the text of one file.
 import extra/multi_search
 import ./renames { Table }
-import ./syntax { State }
+import ./syntax { CommentStyle, State }
 
-pub type Migrator { pub readonly table: Table, searcher: multi_search.Searcher }
+pub type Migrator {
+  pub readonly table: Table,
+  pub readonly style: CommentStyle,
+  searcher: multi_search.Searcher,
+}
 
 // Returns none if the table is too large for the searcher.
-pub fn Migrator.new(take table: Table) -> Migrator? {
+pub fn Migrator.new(take table: Table, style: CommentStyle) -> Migrator? {
   old_keys = table.renames.map(rename => rename.old_key[..])
   searcher = try multi_search.compile(old_keys, :longest, ignore_case: false)
-  Migrator { table, searcher }
+  Migrator { table, style, searcher }
 }
 
 // `start` and `line_number` say where the old key is in the original text, and `rename_index` is
@@ -27,18 +31,18 @@ pub fn Migrator.migrate(self, text: [u8]) -> Migration {
   while @searcher.find(text, at) is some(found) {
     gap = text[at..found.start]
     migrated.extend(gap)
-    state = syntax.advance(state, gap)
+    state = syntax.advance(@style, state, gap)
     line_number += gap.count(byte => byte == '\n')
 
     rename = @table.renames[found.index]
-    if state.key_may_start and syntax.key_may_end(text[found.end..]) {
+    if state.key_may_start and syntax.key_may_end(@style, text[found.end..]) {
       migrated.extend(rename.new_key)
       rewrites.push(Rewrite { start: found.start, line_number, rename_index: found.index })
     } else {
       migrated.extend(rename.old_key)
     }
 
-    state = syntax.advance(state, rename.old_key)
+    state = syntax.advance(@style, state, rename.old_key)
     at = found.end
   }
 
@@ -51,7 +55,7 @@ pub fn Migrator.is_mentioned_in(self, text: [u8]) -> Bool {
   var at = 0
   while @searcher.find(text, at) is some(found) {
     follows_word = text.get(found.start - 1) is some(byte) and syntax.is_key_byte(byte)
-    if not follows_word and syntax.key_may_end(text[found.end..]) { return true }
+    if not follows_word and syntax.key_may_end(@style, text[found.end..]) { return true }
     at = found.end
   }
 

@@ -1,7 +1,7 @@
 const sample_table = "ssl tls\nssl_key ssl_private_key\nkey k\nlog log.file"
 
-fn migrator_for(table_text: Str) -> Migrator {
-  Migrator.new(renames.parse(table_text)) else panic("the table is small")
+fn migrator_for(table_text: Str, style: CommentStyle = :hash) -> Migrator {
+  Migrator.new(renames.parse(table_text), style) else panic("the table is small")
 }
 
 fn migrated(text: Str) -> Text { migrator_for(sample_table).migrate(text).text.utf8_lossy() }
@@ -17,6 +17,12 @@ test migrated {
   `"a \" ssl" ssl`            => `"a \" ssl" tls`
   "\"a\nssl\" ssl"            => "\"a\nssl\" tls"
   "O'Brien ssl # don't ssl"   => "O'Brien tls # don't ssl"
+}
+
+test "a key may stand right beside a comment" {
+  expect migrator_for(sample_table, :c).migrate("ssl/*ssl*/ssl//ssl\nssl").text
+    == "tls/*ssl*/tls//ssl\ntls".bytes
+  expect migrator_for(sample_table, :ini).migrate("ssl;ssl\nssl").text == "tls;ssl\ntls".bytes
 }
 
 test "a longer word, a path or another case isn't a key" {
@@ -87,9 +93,9 @@ const fragments = [
   "ssl", "_", "key", "log", " ", "\n", "\"", "'", "\\", "#", "/", "*", "<", ";", "é",
 ]
 
-test "a second run changes nothing, whatever the text" (choices: [u8]) {
+test "a second run changes nothing, whatever the text" (style: CommentStyle, choices: [u8]) {
   text = choices.map(choice => fragments[Int(choice) % fragments.size]).join("")
-  migrator = migrator_for(sample_table)
+  migrator = migrator_for(sample_table, style)
   once = migrator.migrate(text).text
   expect migrator.migrate(once) == Migration { text: once, rewrites: [] }
 }

@@ -1,15 +1,17 @@
 // Shows each byte that's inside a string or a comment as a star, apart from its opening and closing
 // marks.
-fn masked(text: Str) -> Text {
+fn masked_in(style: CommentStyle, text: Str) -> Text {
   var state = State.start, shown = List<u8>()
   for byte in text.bytes {
-    next = next_state(state, byte)
+    next = next_state(style, state, byte)
     shown.push(if state.is_protected and next.is_protected { '*' } else { byte })
     state = next
   }
 
   shown.utf8_lossy()
 }
+
+fn masked(text: Str) -> Text { masked_in(:hash, text) }
 
 test masked {
   `a "bc" d`      => `a "**" d`
@@ -29,7 +31,18 @@ test masked {
   `a\\"b" c`      => `a\\"*" c`
 }
 
-fn key_may_start_after(text: Str) -> Bool { advance(:start, text).key_may_start }
+test masked_in {
+  :hash, "a//b /*c*/ ;d" => "a//b /*c*/ ;d"
+  :c, "a//b\nc ;d #e"    => "a//*\nc ;d #*"
+  :c, "a/* \"\nb */c"    => "a/*******/c"
+  :c, "/*/a**/b"         => "/*****/b"
+  :c, `"/*" a / b`       => `"**" a / b`
+  :c, "<//a\n</*b*/"     => "<//*\n</***/"
+  :c, `\\/a`             => `\\/a`
+  :ini, "a ;b\n#c\nd//e" => "a ;*\n#*\nd//e"
+}
+
+fn key_may_start_after(text: Str) -> Bool { advance(:hash, :start, text).key_may_start }
 
 test "a key may start after a space, punctuation, a string or a byte-order mark" {
   expect key_may_start_after(each("", "a ", "a;", "\{", "<", "</", `"a"`, "# a\n", "\u{feff}"))
@@ -40,14 +53,18 @@ test "a key can't start in a word, a path, a string or a comment" {
 }
 
 test "a key ends where its word does, unless a path goes on" {
-  expect key_may_end(each("", " on", ";", "=1", ": 1", ">", "\r\n", "#", `"a"`))
-  expect not key_may_end(each("s", "_a", "-a", ".conf", "2", "@a", "é", "/a"))
+  style = each(CommentStyle.all)
+  expect key_may_end(style, each("", " on", ";", "=1", ": 1", ">", "\r\n", "#", `"a"`))
+  expect not key_may_end(style, each("s", "_a", "-a", ".conf", "2", "@a", "é", "/a"))
+  expect key_may_end(style, each("/* a */", "// a")) == (style is :c)
 }
 
 test unclosed_line_number {
-  "a \"b\"\n# it's" => none
-  "\"a\"\n\"b\nc"   => 2
-  "# a\n\n'"        => 3
-  `"a\"`            => 1
-  `'a\`             => 1
+  :hash, "a \"b\"\n# it's" => none
+  :hash, "\"a\"\n\"b\nc"   => 2
+  :hash, "# a\n\n'"        => 3
+  :hash, `"a\"`            => 1
+  :hash, `'a\`             => 1
+  :hash, "a/*.conf"        => none
+  :c, "/**/\n/*\n*"        => 2
 }
