@@ -1,0 +1,32 @@
+#!/bin/sh
+# Migrates a tree of 500 files and one file of a million lines, with a table of 2,000 keys.
+set -eu
+
+# Prints a configuration with $1 lines, whose keys start with $2.
+config() {
+  awk -v lines="$1" -v prefix="$2" 'BEGIN {
+    for (i = 0; i < lines; i++) printf "%s_%d \"old_1\"; # old_2\n", prefix, i % 2000
+  }'
+}
+
+awk 'BEGIN { for (i = 0; i < 2000; i++) print "old_" i, "newer_" i }' > table
+config 100 old > small.old
+config 100 newer > small.new
+for site in $(seq 500); do
+  mkdir -p "etc/$site"
+  cp small.old "etc/$site/conf"
+done
+config 1000000 old > etc/large
+
+"$PROGRAM" --write table etc > out 2> err
+echo 'rewrote 1,050,000 keys in 501 files' | diff - err
+test "$(tail -n 1 out)" = 'etc/large:1000000: old_1999 -> newer_1999'
+config 1000000 newer | cmp - etc/large
+config 1000000 old | cmp - etc/large.bak
+for site in $(seq 500); do
+  cmp small.new "etc/$site/conf"
+  cmp small.old "etc/$site/conf.bak"
+done
+
+"$PROGRAM" --write table etc > out 2> err
+echo 'rewrote 0 keys in 0 files' | diff - err
