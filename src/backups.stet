@@ -21,6 +21,12 @@ fn path_in(top: Path, name: Str) -> Path {
 // Returns whether `backup` is a copy of `original`, and makes it durable if so. A link won't do,
 // since it may lead to the very file that's about to be replaced.
 fn reuse_backup(backup: Path, original: [u8]) -> Bool {
+  claim if succeeds and result {
+    any io.read(from, _) returned contents { from == backup and contents == original }
+      and io.sync(backup) returned _
+      and io.sync_parent(backup) returned _
+  }
+
   stat = io.stat_no_follow(backup) else return false
   if stat.kind is not :file or stat.size != original.size { return false }
   if io.read(backup) != original { return false }
@@ -41,6 +47,23 @@ fn back_up(top: Path, name: Str, original: [u8]) {
 // Replaces the file at `name` below `top`. Fails with `changed` if it no longer holds `original`,
 // so that nobody's edit is lost.
 pub fn replace_file(top: Path, name: Str, original: [u8], migrated: [u8]) {
+  // The file isn't replaced until it has a backup.
+  claim before Snapshot.replace_if_unchanged(_, replaced, _) {
+    file_details.copy_new(from: replaced) returned _ or reuse_backup(_, original) returned true
+  }
+
+  claim before Snapshot.replace_if_unchanged(seen, _, saved) {
+    seen.bytes == original and saved == migrated
+  }
+
+  claim never uses files except [
+    files.read,
+    io.sync,
+    io.sync_parent,
+    file_details.copy_new,
+    Snapshot.replace_if_unchanged,
+  ]
+
   back_up(top, name, original)
   Snapshot { bytes: copy original }.replace_if_unchanged(path_in(top, name), migrated)
 }

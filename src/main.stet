@@ -21,6 +21,17 @@ Options is cli.Cli {
   comments as "--comments STYLE", table_file as "TABLE", tree as "TREE"
 }
 
+// A file is written only with --write, only if it has rewrites, and only by `replace_file`, which
+// makes its backup first.
+claim before backups.replace_file(_, _, original, saved) {
+  any cli.read<Options>(_, _, _, _, _) returned options { options.write }
+    and any Migrator.migrate(_, text) returned migrated {
+      text == original and migrated.text == saved and not migrated.rewrites.is_empty()
+    }
+}
+
+claim never uses files except [files.read, io.lock, io.sync_parent, backups.replace_file]
+
 const program = "migrate-directives"
 
 // Why a table or a file was refused, as a message for the operator.

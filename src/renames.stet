@@ -4,6 +4,10 @@ import ./syntax { Key }
 pub data Rename { old_key: Key, new_key: Key }
 
 pub type Table { pub readonly renames: List<Rename> }
+  // No replacement is itself replaced, so there's no chain and no cycle.
+  claim every first in @renames {
+    every second in @renames { first.new_key != second.old_key }
+  }
 
 pub data InvalidTable { line_number: Int, problem: Problem }
 
@@ -31,6 +35,8 @@ data Row { rename: Rename, line_number: Int }
 pub fn parse(text: Str) -> Table {
   var rows = Map<List<u8>, Row>()
   for index, line in text.trim_prefix("\u{feff}").lines() {
+    invariant every key, row in rows { row.rename.old_key == key }
+
     line_number = index + 1
     (content, _) = line.cut('#')
     if content.is_blank() { continue }
