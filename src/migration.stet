@@ -8,11 +8,16 @@ pub type Migrator {
   pub readonly style: CommentStyle,
   searcher: multi_search.Searcher,
 }
+  claim compile(@table) is some(compiled) and identical(compiled, @searcher)
+
+fn compile(table: Table) -> multi_search.Searcher? {
+  old_keys = table.renames.map(rename => rename.old_key[..])
+  multi_search.compile(old_keys, :longest, ignore_case: false)
+}
 
 // Returns none if the table is too large for the searcher.
 pub fn Migrator.new(take table: Table, style: CommentStyle) -> Migrator? {
-  old_keys = table.renames.map(rename => rename.old_key[..])
-  searcher = try multi_search.compile(old_keys, :longest, ignore_case: false)
+  searcher = try compile(table)
   Migrator { table, style, searcher }
 }
 
@@ -22,19 +27,38 @@ pub data Rewrite { start: Size, line_number: Int, rename_index: Size }
 
 pub data Migration { text: List<u8>, rewrites: List<Rewrite> }
 
+spec fn line_at(text: [u8], at: Int) -> Int { 1 + text[..at].count(byte => byte == '\n') }
+
+spec fn is_accurate(rewrite: Rewrite, table: Table, text: [u8]) -> Bool {
+  rewrite.start < text.size
+    and rewrite.rename_index < table.renames.size
+    and text[rewrite.start..].starts_with(table.renames[rewrite.rename_index].old_key)
+    and rewrite.line_number == line_at(text, rewrite.start)
+}
+
 // Replaces each old key that's a whole word outside strings and comments.
 pub fn Migrator.migrate(self, text: [u8]) -> Migration {
+  // Each rewrite's old key is in the original text, on the line that's reported.
+  claim every rewrite in result.rewrites { is_accurate(rewrite, @table, text) }
+
   var migrated = List<u8>(), rewrites = List<Rewrite>()
   var at = 0, state = State.start, line_number = 1
 
   // A key lies within one word, so if a word is a key, it's the leftmost and longest match there.
   while @searcher.find(text, at) is some(found) {
+    invariant 0 <= at <= text.size and line_number == line_at(text, at)
+    invariant every rewrite in rewrites { is_accurate(rewrite, @table, text) }
+
     gap = text[at..found.start]
     migrated.extend(gap)
     state = syntax.advance(@style, state, gap)
     line_number += gap.count(byte => byte == '\n')
 
     rename = @table.renames[found.index]
+    prove text[found.start..found.end] == rename.old_key
+    prove rename.old_key.count(byte => byte == '\n') == 0
+    prove line_number == line_at(text, found.start)
+    prove line_number == line_at(text, found.end)
     if state.key_may_start and syntax.key_may_end(@style, text[found.end..]) {
       migrated.extend(rename.new_key)
       rewrites.push(Rewrite { start: found.start, line_number, rename_index: found.index })
