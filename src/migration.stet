@@ -1,5 +1,8 @@
 // Migrates the text of one file.
+part proofs/migration
+
 import extra/multi_search
+import ./plain
 import ./renames { Table }
 import ./syntax { CommentStyle, State }
 
@@ -21,6 +24,28 @@ pub fn Migrator.new(take table: Table, style: CommentStyle) -> Migrator? {
   Migrator { table, style, searcher }
 }
 
+// Returns the leftmost old key that starts at or after `from`, and the longest one there.
+fn Migrator.next_match(self, text: [u8], from: Int) -> multi_search.Match? {
+  require 0 <= from <= text.size
+  claim if result is none { has_no_match(@table, text, from, text.size) }
+  claim if result is some(found) {
+    from <= found.start and has_no_match(@table, text, from, found.start)
+  }
+
+  claim if result is some(found) { is_longest_match(@table, text, found) }
+
+  found = @searcher.find(text, from)
+  prove every at in from..text.size {
+    every index in 0..@table.renames.size {
+      if occurs_at(text, @table.renames[index].old_key, at) {
+        @searcher.find(text, at) is not none and found is some(first) and first.start <= at
+      }
+    }
+  }
+
+  found
+}
+
 // `start` and `line_number` say where the old key is in the original text, and `rename_index` is
 // its place in the table.
 pub data Rewrite { start: Size, line_number: Int, rename_index: Size }
@@ -38,6 +63,9 @@ spec fn is_accurate(rewrite: Rewrite, table: Table, text: [u8]) -> Bool {
 
 // Replaces each old key that's a whole word outside strings and comments.
 pub fn Migrator.migrate(self, text: [u8]) -> Migration {
+  claim result.text == plain.migrated(@table, @style, :start, text)
+  claim result.rewrites.is_empty() == plain.is_up_to_date(@table, @style, :start, text)
+
   // Each rewrite's old key is in the original text, on the line that's reported.
   claim every rewrite in result.rewrites { is_accurate(rewrite, @table, text) }
 
@@ -45,10 +73,15 @@ pub fn Migrator.migrate(self, text: [u8]) -> Migration {
   var at = 0, state = State.start, line_number = 1
 
   // A key lies within one word, so if a word is a key, it's the leftmost and longest match there.
-  while @searcher.find(text, at) is some(found) {
+  while @next_match(text, at) is some(found) {
     invariant 0 <= at <= text.size and line_number == line_at(text, at)
     invariant every rewrite in rewrites { is_accurate(rewrite, @table, text) }
+    invariant migrated + plain.migrated(@table, @style, state, text[at..])
+      == plain.migrated(@table, @style, :start, text)
+    invariant (rewrites.is_empty() and plain.is_up_to_date(@table, @style, state, text[at..]))
+      == plain.is_up_to_date(@table, @style, :start, text)
 
+    proof copies_gap(@table, @style, state, text, at, found.start)
     gap = text[at..found.start]
     migrated.extend(gap)
     state = syntax.advance(@style, state, gap)
@@ -59,10 +92,14 @@ pub fn Migrator.migrate(self, text: [u8]) -> Migration {
     prove rename.old_key.count(byte => byte == '\n') == 0
     prove line_number == line_at(text, found.start)
     prove line_number == line_at(text, found.end)
+    proof only_longest_applies(@table, @style, state, text, found)
     if state.key_may_start and syntax.key_may_end(@style, text[found.end..]) {
+      proof syntax.key_is_a_word(@style, state, rename.old_key)
+      prove text[found.start..][rename.old_key.size..] == text[found.end..]
       migrated.extend(rename.new_key)
       rewrites.push(Rewrite { start: found.start, line_number, rename_index: found.index })
     } else {
+      proof copies_word(@table, @style, state, text, found.start, found.end)
       migrated.extend(rename.old_key)
     }
 
@@ -70,6 +107,7 @@ pub fn Migrator.migrate(self, text: [u8]) -> Migration {
     at = found.end
   }
 
+  proof copies_gap(@table, @style, state, text, at, text.size)
   migrated.extend(text[at..])
   Migration { text: migrated, rewrites }
 }
@@ -77,7 +115,7 @@ pub fn Migrator.migrate(self, text: [u8]) -> Migration {
 // Returns whether an old key stands by itself anywhere, even in a string or a comment.
 pub fn Migrator.is_mentioned_in(self, text: [u8]) -> Bool {
   var at = 0
-  while @searcher.find(text, at) is some(found) {
+  while @next_match(text, at) is some(found) {
     follows_word = text.get(found.start - 1) is some(byte) and syntax.is_key_byte(byte)
     if not follows_word and syntax.key_may_end(@style, text[found.end..]) { return true }
     at = found.end

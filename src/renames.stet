@@ -8,6 +8,12 @@ pub type Table { pub readonly renames: List<Rename> }
   claim every first in @renames {
     every second in @renames { first.new_key != second.old_key }
   }
+  // No key has two replacements.
+  claim every i in 0..@renames.size {
+    every j in 0..@renames.size {
+      if @renames[i].old_key == @renames[j].old_key { i == j }
+    }
+  }
 
 pub data InvalidTable { line_number: Int, problem: Problem }
 

@@ -69,15 +69,52 @@ pub table next_state(style: CommentStyle, state: State, byte: u8) -> State {
   _    | _                             | _           => if is_word_byte(byte) { :in_word } else { :between_words }
 }
 
+pub spec fn state_after(style: CommentStyle, from: State, text: [u8]) -> State {
+  decreases text.size
+
+  if text.size == 0 {
+    from
+  } else {
+    state_after(style, next_state(style, from, text[0]), text[1..])
+  }
+}
+
+// A key leaves the reader in a word, whichever key it is.
+pub proof fn key_is_a_word(style: CommentStyle, from: State, key: [u8]) {
+  require key.size > 0, every byte in key { is_key_byte(byte) }
+  require not from.is_protected
+  decreases key.size
+  claim state_after(style, from, key) == :in_word
+
+  prove next_state(style, from, key[0]) == :in_word
+
+  if key.size > 1 { key_is_a_word(style, :in_word, key[1..]) }
+}
+
 // Returns the state after all of `text`.
 pub fn advance(style: CommentStyle, from: State, text: [u8]) -> State {
+  claim result == state_after(style, from, text)
+
   var state = from
-  for byte in text { state = next_state(style, state, byte) }
+  for at, byte in text {
+    invariant state_after(style, state, text[at..]) == state_after(style, from, text)
+
+    state = next_state(style, state, byte)
+  }
+
   state
+}
+
+pub spec fn is_key_end(style: CommentStyle, rest: [u8]) -> Bool {
+  if rest.size == 0 { return true }
+  if rest[0] != '/' { return not is_word_byte(rest[0]) }
+  style is :c and rest.size > 1 and rest[1] is '/' | '*'
 }
 
 // Returns whether a key can end just before `rest`. It can't if the word or a path goes on.
 pub fn key_may_end(style: CommentStyle, rest: [u8]) -> Bool {
+  claim result == is_key_end(style, rest)
+
   match rest {
     [] => true
     ['/', '/' | '*', ..] => style is :c

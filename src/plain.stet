@@ -1,0 +1,37 @@
+// What a migration does, stated a byte at a time with no searcher. Only proofs use this.
+import ./renames { Table }
+import ./syntax { CommentStyle, Key, State, next_state }
+
+// Whether `rest`, which is read from `state`, starts with this key as a whole word.
+pub spec fn is_key_at(key: [u8], style: CommentStyle, state: State, rest: [u8]) -> Bool {
+  state.key_may_start
+    and key.size <= rest.size
+    and rest[..key.size] == key
+    and syntax.is_key_end(style, rest[key.size..])
+}
+
+// Which of the table's renames applies at the start of `rest`.
+pub spec fn rename_at(table: Table, style: CommentStyle, state: State, rest: [u8]) -> Int? {
+  table.renames.find_where(rename => is_key_at(rename.old_key, style, state, rest))
+}
+
+pub spec fn migrated(table: Table, style: CommentStyle, state: State, rest: [u8]) -> [u8] {
+  decreases rest.size
+
+  if rest.size == 0 { return [] }
+  if rename_at(table, style, state, rest) is some(index) {
+    rename = table.renames[index]
+    return rename.new_key + migrated(table, style, :in_word, rest[rename.old_key.size..])
+  }
+
+  [rest[0]] + migrated(table, style, next_state(style, state, rest[0]), rest[1..])
+}
+
+// Whether no rename applies anywhere in `rest`.
+pub spec fn is_up_to_date(table: Table, style: CommentStyle, state: State, rest: [u8]) -> Bool {
+  decreases rest.size
+
+  if rest.size == 0 { return true }
+  rename_at(table, style, state, rest) is none
+    and is_up_to_date(table, style, next_state(style, state, rest[0]), rest[1..])
+}

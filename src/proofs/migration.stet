@@ -1,0 +1,116 @@
+// Why the loop over the searcher's matches does what plain.stet describes.
+part of migration
+
+spec fn occurs_at(text: [u8], key: [u8], at: Int) -> Bool {
+  0 <= at <= text.size - key.size and text[at..at + key.size] == key
+}
+
+// Whether no old key starts in `from..to`, even as part of a word.
+spec fn has_no_match(table: Table, text: [u8], from: Int, to: Int) -> Bool {
+  every at in from..to {
+    every index in 0..table.renames.size { not occurs_at(text, table.renames[index].old_key, at) }
+  }
+}
+
+spec fn is_longest_match(table: Table, text: [u8], found: multi_search.Match) -> Bool {
+  0 <= found.index < table.renames.size
+    and occurs_at(text, table.renames[found.index].old_key, found.start)
+    and found.end == found.start + table.renames[found.index].old_key.size
+    and every index in 0..table.renames.size {
+      if occurs_at(text, table.renames[index].old_key, found.start) {
+        found.start + table.renames[index].old_key.size <= found.end
+      }
+    }
+}
+
+// Between matches, the plain migration copies the text.
+proof fn copies_gap(
+  table: Table,
+  style: CommentStyle,
+  state: State,
+  text: [u8],
+  from: Int,
+  to: Int,
+) {
+  require 0 <= from <= to <= text.size, has_no_match(table, text, from, to)
+  decreases to - from
+
+  spec after = syntax.state_after(style, state, text[from..to])
+  claim plain.migrated(table, style, state, text[from..])
+    == text[from..to] + plain.migrated(table, style, after, text[to..])
+  claim plain.is_up_to_date(table, style, state, text[from..])
+    == plain.is_up_to_date(table, style, after, text[to..])
+
+  if from < to {
+    prove every index in 0..table.renames.size {
+      not plain.is_key_at(table.renames[index].old_key, style, state, text[from..])
+    } by {
+      prove not occurs_at(text, table.renames[index].old_key, from)
+    }
+
+    prove plain.rename_at(table, style, state, text[from..]) is none
+    prove text[from..][1..] == text[from + 1..]
+    prove text[from..to][1..] == text[from + 1..to]
+    copies_gap(table, style, syntax.next_state(style, state, text[from]), text, from + 1, to)
+  }
+}
+
+// A shorter match is followed by a byte of the longest one, so only the longest can be a key.
+proof fn only_longest_applies(
+  table: Table,
+  style: CommentStyle,
+  state: State,
+  text: [u8],
+  found: multi_search.Match,
+) {
+  require is_longest_match(table, text, found)
+
+  spec is_key = state.key_may_start and syntax.is_key_end(style, text[found.end..])
+  claim plain.rename_at(table, style, state, text[found.start..])
+    == if is_key { some(found.index) } else { none }
+
+  spec rest = text[found.start..]
+  spec longest = table.renames[found.index].old_key
+  prove rest[..longest.size] == longest and rest[longest.size..] == text[found.end..]
+  prove plain.is_key_at(longest, style, state, rest) == is_key
+  prove every index in 0..table.renames.size {
+    if plain.is_key_at(table.renames[index].old_key, style, state, rest) { index == found.index }
+  } by {
+    spec key = table.renames[index].old_key
+    if plain.is_key_at(key, style, state, rest) {
+      prove occurs_at(text, key, found.start)
+      prove if key.size < longest.size {
+        rest[key.size..][0] == longest[key.size] and syntax.is_key_byte(longest[key.size])
+      }
+
+      prove key.size == longest.size
+      prove key == longest
+    }
+  }
+}
+
+// No key starts in the middle of a word, so the plain migration copies a match that isn't a key.
+proof fn copies_word(
+  table: Table,
+  style: CommentStyle,
+  state: State,
+  text: [u8],
+  from: Int,
+  to: Int,
+) {
+  require 0 <= from < to <= text.size, every at in from..to { syntax.is_key_byte(text[at]) }
+  require plain.rename_at(table, style, state, text[from..]) is none
+  decreases to - from
+
+  spec after = syntax.state_after(style, state, text[from..to])
+  claim plain.migrated(table, style, state, text[from..])
+    == text[from..to] + plain.migrated(table, style, after, text[to..])
+  claim plain.is_up_to_date(table, style, state, text[from..])
+    == plain.is_up_to_date(table, style, after, text[to..])
+
+  spec next = syntax.next_state(style, state, text[from])
+  prove not next.key_may_start
+  prove text[from..][1..] == text[from + 1..]
+  prove text[from..to][1..] == text[from + 1..to]
+  if from + 1 < to { copies_word(table, style, next, text, from + 1, to) }
+}
