@@ -63,8 +63,15 @@ spec fn is_accurate(rewrite: Rewrite, table: Table, text: [u8]) -> Bool {
 
 // Replaces each old key that's a whole word outside strings and comments.
 pub fn Migrator.migrate(self, text: [u8]) -> Migration {
+  // Every such key is replaced, and nothing else is.
   claim result.text == plain.migrated(@table, @style, :start, text)
   claim result.rewrites.is_empty() == plain.is_up_to_date(@table, @style, :start, text)
+
+  // No byte inside a string or a comment is changed.
+  claim plain.protected_bytes(@style, :start, result.text)
+      == plain.protected_bytes(@style, :start, text) by {
+    plain.keeps_protected_bytes(@table, @style, :start, text)
+  }
 
   // Each rewrite's old key is in the original text, on the line that's reported.
   claim every rewrite in result.rewrites { is_accurate(rewrite, @table, text) }
@@ -110,6 +117,14 @@ pub fn Migrator.migrate(self, text: [u8]) -> Migration {
   proof copies_gap(@table, @style, state, text, at, text.size)
   migrated.extend(text[at..])
   Migration { text: migrated, rewrites }
+}
+
+pub proof fn second_run_changes_nothing(migrator: Migrator, text: [u8]) {
+  spec once = migrator.migrate(text).text
+  claim migrator.migrate(once).rewrites.is_empty() and migrator.migrate(once).text == once
+
+  plain.leaves_no_old_key(migrator.table, migrator.style, :start, text)
+  plain.keeps_up_to_date_text(migrator.table, migrator.style, :start, once)
 }
 
 // Returns whether an old key stands by itself anywhere, even in a string or a comment.

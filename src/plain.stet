@@ -1,13 +1,18 @@
 // What a migration does, stated a byte at a time with no searcher. Only proofs use this.
+part proofs/plain
+
 import ./renames { Table }
 import ./syntax { CommentStyle, Key, State, next_state }
 
+pub spec fn starts_with_word(word: [u8], style: CommentStyle, rest: [u8]) -> Bool {
+  word.size <= rest.size
+    and rest[..word.size] == word
+    and syntax.is_key_end(style, rest[word.size..])
+}
+
 // Whether `rest`, which is read from `state`, starts with this key as a whole word.
 pub spec fn is_key_at(key: [u8], style: CommentStyle, state: State, rest: [u8]) -> Bool {
-  state.key_may_start
-    and key.size <= rest.size
-    and rest[..key.size] == key
-    and syntax.is_key_end(style, rest[key.size..])
+  state.key_may_start and starts_with_word(key, style, rest)
 }
 
 // Which of the table's renames applies at the start of `rest`.
@@ -34,4 +39,14 @@ pub spec fn is_up_to_date(table: Table, style: CommentStyle, state: State, rest:
   if rest.size == 0 { return true }
   rename_at(table, style, state, rest) is none
     and is_up_to_date(table, style, next_state(style, state, rest[0]), rest[1..])
+}
+
+// The bytes of all the strings and comments in order, each with the bytes that open and close it.
+pub spec fn protected_bytes(style: CommentStyle, state: State, rest: [u8]) -> [u8] {
+  decreases rest.size
+
+  if rest.size == 0 { return [] }
+  next = next_state(style, state, rest[0])
+  later = protected_bytes(style, next, rest[1..])
+  if state.is_protected or next.is_protected { [rest[0]] + later } else { later }
 }
