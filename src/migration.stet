@@ -35,6 +35,9 @@ fn Migrator.next_match(self, text: [u8], from: Int) -> multi_search.Match? {
   claim if result is some(found) { is_longest_match(@table, text, found) }
 
   found = @searcher.find(text, from)
+
+  // The searcher's claims are about its private tables. Naming a search from `at` lets the prover
+  // apply them to that position.
   prove every at in from..text.size {
     every index in 0..@table.renames.size {
       if occurs_at(text, @table.renames[index].old_key, at) {
@@ -82,7 +85,6 @@ pub fn Migrator.migrate(self, text: [u8]) -> Migration {
   // A key lies within one word, so if a word is a key, it's the leftmost and longest match there.
   while @next_match(text, at) is some(found) {
     invariant 0 <= at <= text.size and line_number == line_at(text, at)
-    invariant every rewrite in rewrites { is_accurate(rewrite, @table, text) }
     invariant migrated + plain.migrated(@table, @style, state, text[at..])
       == plain.migrated(@table, @style, :start, text)
     invariant (rewrites.is_empty() and plain.is_up_to_date(@table, @style, state, text[at..]))
@@ -97,12 +99,10 @@ pub fn Migrator.migrate(self, text: [u8]) -> Migration {
     rename = @table.renames[found.index]
     prove text[found.start..found.end] == rename.old_key
     prove rename.old_key.count(byte => byte == '\n') == 0
-    prove line_number == line_at(text, found.start)
     prove line_number == line_at(text, found.end)
     proof only_longest_applies(@table, @style, state, text, found)
     if state.key_may_start and syntax.key_may_end(@style, text[found.end..]) {
       proof syntax.key_is_a_word(@style, state, rename.old_key)
-      prove text[found.start..][rename.old_key.size..] == text[found.end..]
       migrated.extend(rename.new_key)
       rewrites.push(Rewrite { start: found.start, line_number, rename_index: found.index })
     } else {

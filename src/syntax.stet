@@ -86,8 +86,6 @@ pub proof fn key_is_a_word(style: CommentStyle, from: State, key: [u8]) {
   decreases key.size
   claim state_after(style, from, key) == :in_word
 
-  prove next_state(style, from, key[0]) == :in_word
-
   if key.size > 1 { key_is_a_word(style, :in_word, key[1..]) }
 }
 
@@ -96,11 +94,7 @@ pub fn advance(style: CommentStyle, from: State, text: [u8]) -> State {
   claim result == state_after(style, from, text)
 
   var state = from
-  for at, byte in text {
-    invariant state_after(style, state, text[at..]) == state_after(style, from, text)
-
-    state = next_state(style, state, byte)
-  }
+  for byte in text { state = next_state(style, state, byte) }
 
   state
 }

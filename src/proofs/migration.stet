@@ -42,15 +42,6 @@ proof fn copies_gap(
     == plain.is_up_to_date(table, style, after, text[to..])
 
   if from < to {
-    prove every index in 0..table.renames.size {
-      not plain.is_key_at(table.renames[index].old_key, style, state, text[from..])
-    } by {
-      prove not occurs_at(text, table.renames[index].old_key, from)
-    }
-
-    prove plain.rename_at(table, style, state, text[from..]) is none
-    prove text[from..][1..] == text[from + 1..]
-    prove text[from..to][1..] == text[from + 1..to]
     copies_gap(table, style, syntax.next_state(style, state, text[from]), text, from + 1, to)
   }
 }
@@ -68,25 +59,6 @@ proof fn only_longest_applies(
   spec is_key = state.key_may_start and syntax.is_key_end(style, text[found.end..])
   claim plain.rename_at(table, style, state, text[found.start..])
     == if is_key { some(found.index) } else { none }
-
-  spec rest = text[found.start..]
-  spec longest = table.renames[found.index].old_key
-  prove rest[..longest.size] == longest and rest[longest.size..] == text[found.end..]
-  prove plain.is_key_at(longest, style, state, rest) == is_key
-  prove every index in 0..table.renames.size {
-    if plain.is_key_at(table.renames[index].old_key, style, state, rest) { index == found.index }
-  } by {
-    spec key = table.renames[index].old_key
-    if plain.is_key_at(key, style, state, rest) {
-      prove occurs_at(text, key, found.start)
-      prove if key.size < longest.size {
-        rest[key.size..][0] == longest[key.size] and syntax.is_key_byte(longest[key.size])
-      }
-
-      prove key.size == longest.size
-      prove key == longest
-    }
-  }
 }
 
 // No key starts in the middle of a word, so the plain migration copies a match that isn't a key.
@@ -109,8 +81,5 @@ proof fn copies_word(
     == plain.is_up_to_date(table, style, after, text[to..])
 
   spec next = syntax.next_state(style, state, text[from])
-  prove not next.key_may_start
-  prove text[from..][1..] == text[from + 1..]
-  prove text[from..to][1..] == text[from + 1..to]
   if from + 1 < to { copies_word(table, style, next, text, from + 1, to) }
 }
