@@ -13,3 +13,19 @@
 5. The backup of a rewritten file always exists before the original is replaced.
 6. A table whose replacements form a chain or a cycle is refused.
 7. No backup is ever overwritten or migrated.
+
+## Other rules that a user would notice
+- If a file ends inside a string or a block comment, and has an old key anywhere, it's left alone and counts as an error. The line that's named is where the last string opened, so the stray quote may be earlier.
+- A single quote that directly follows a word is an apostrophe, as in `O'Brien`, and a quote after a backslash opens no string. `#` starts a comment even in the middle of a word.
+- Here-documents and embedded languages, such as Lua blocks, are read as ordinary configuration.
+- A word that touches a `/` or follows a `\` is part of a path, and isn't rewritten. The exceptions are `</Section>` and a word beside a C comment.
+- Lines end at LF. Line endings, a UTF-8 byte-order mark and bytes that aren't UTF-8 are kept. A file with a NUL byte is binary, and that includes UTF-16.
+- Two old keys may have the same replacement. A key that maps to itself is a cycle. An empty table rewrites nothing.
+- Hidden files, such as .htaccess, are migrated. Any name that ends in `.bak` or `.bak.N` counts as a backup.
+- A link's target is migrated only if it's in the tree under its own name. TREE itself may be a link.
+- A rewritten file keeps its mode and group, and under root its owner. Hard links to it keep the old text, unless they're in the tree too.
+- A backup has the original's modification time, belongs to whoever ran the command, and may have a narrower mode. So restore one by copying it over the file.
+- If the latest backup already equals the file, as after an interrupted run, no new one is made.
+- Each file is replaced whole or not at all, but an interrupted run may leave some files migrated and others not. Running it again finishes the job.
+- With `--write`, a file's rewrites are printed once it has been replaced. A file that someone edits during the run is left alone and counts as an error, unless the edit comes in the instant before it's replaced.
+- Runs with `--write` on the same tree take turns.
