@@ -10,7 +10,7 @@
 2. Running the migrator a second time on its own output changes nothing.
 3. Every reported line number is the line of the match in the original file.
 4. A file with no rewrites is never written, and without `--write` no file is.
-5. The backup of a rewritten file always exists before the original is replaced.
+5. The backup of a rewritten file always exists before the original is replaced, and holds the bytes that were migrated.
 6. A table whose replacements form a chain or a cycle is refused.
 7. No backup is ever overwritten or migrated.
 
@@ -27,5 +27,5 @@
 - A backup has the original's modification time, belongs to whoever ran the command, and may have a narrower mode. So restore one by copying it over the file.
 - If the latest backup already equals the file, as after an interrupted run, no new one is made.
 - Each file is replaced whole or not at all, but an interrupted run may leave some files migrated and others not. Running it again finishes the job.
-- With `--write`, a file's rewrites are printed once it has been replaced. A file that someone edits during the run is left alone and counts as an error, unless the edit comes in the instant before it's replaced.
+- With `--write`, a file's rewrites are printed once it has been replaced. A file that someone edits during the run is left alone and counts as an error, unless the edit comes in the instant before it's replaced. It may still get a backup.
 - Runs with `--write` on the same tree take turns.

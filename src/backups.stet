@@ -4,7 +4,7 @@ import file_details
 import io
 
 // A file's backups are FILE.bak, FILE.bak.1, FILE.bak.2 and so on.
-fn backup_name(name: Str, number: Int) -> Text {
+fn backup_name(name: Str, number: Size) -> Text {
   if number == 0 { "{name}.bak" } else { "{name}.bak.{number}" }
 }
 
@@ -16,6 +16,21 @@ pub fn is_backup(name: Str) -> Bool {
 
 fn path_in(top: Path, name: Str) -> Path {
   top.inside(name) else panic("the name comes from a walk of `top`")
+}
+
+// Whether the file at `path` has been read, and had just these bytes.
+spec fn was_read(path: Path, contents: [u8]) -> Bool {
+  any io.read(from, _) returned found { from == path and found == contents }
+}
+
+// Whether `backup` is a durable copy of `file`, with the bytes `original`. Either it has just been
+// made, or it was already there as a regular file, and has been synced.
+spec fn is_durable_copy(backup: Path, file: Path, original: [u8]) -> Bool {
+  was_read(backup, original)
+    and (file_details.copy_new(file, backup, true) returned _
+      or (any io.stat_no_follow(path) returned some(stat) { path == backup and stat.kind is :file }
+        and io.sync(backup) returned _
+        and io.sync_parent(backup) returned _))
 }
 
 // Returns whether `backup` is a copy of `original`, and makes it durable if so. A link won't do,
@@ -35,26 +50,42 @@ fn reuse_backup(backup: Path, original: [u8]) -> Bool {
   true
 }
 
-// Copies the file to the first backup name that's free. If the latest backup is already a copy, as
-// after a run that was interrupted, that serves instead. The backup is durable when this returns.
-fn back_up(top: Path, name: Str, original: [u8]) {
+// Copies the file to the first backup name that's free, and returns that backup's number. If the
+// latest backup is already a copy, as after a run that was interrupted, that serves instead. The
+// backup is durable when this returns.
+fn back_up(top: Path, name: Str, original: [u8]) -> Size {
   var number = 0
   while io.stat_no_follow(path_in(top, backup_name(name, number))) is not none { number += 1 }
-  if number > 0 and reuse_backup(path_in(top, backup_name(name, number - 1)), original) { return }
-  file_details.copy_new(path_in(top, name), path_in(top, backup_name(name, number)))
+  if number > 0 and reuse_backup(path_in(top, backup_name(name, number - 1)), original) {
+    return number - 1
+  }
+
+  file = path_in(top, name)
+  backup = path_in(top, backup_name(name, number))
+  file_details.copy_new(file, backup)
+
+  // The copy has whatever the file holds now. Comparing the file as it's replaced would miss an
+  // edit that had been undone by then.
+  if io.read(backup) != original { fail io.error(file, :changed) }
+  number
 }
 
 // Replaces the file at `name` below `top`. Fails with `changed` if it no longer holds `original`,
 // so that nobody's edit is lost.
 pub fn replace_file(top: Path, name: Str, original: [u8], migrated: [u8]) {
-  // The file isn't replaced until it has a backup.
+  // The file isn't replaced until one of its own backups holds `original`.
   claim before Snapshot.replace_if_unchanged(_, replaced, _) {
-    file_details.copy_new(from: replaced) returned _ or reuse_backup(_, original) returned true
+    last back_up returned number
+      and top.inside(backup_name(name, number)) is some(backup)
+      and is_durable_copy(backup, replaced, original)
   }
 
-  claim before Snapshot.replace_if_unchanged(seen, _, saved) {
-    seen.bytes == original and saved == migrated
+  // No other file is replaced, and this one only if it still holds `original`.
+  claim before Snapshot.replace_if_unchanged(seen, replaced, saved) {
+    top.inside(name) == replaced and seen.bytes == original and saved == migrated
   }
+
+  claim if succeeds { Snapshot.replace_if_unchanged returned _ }
 
   claim never uses files except [
     files.read,
@@ -64,7 +95,7 @@ pub fn replace_file(top: Path, name: Str, original: [u8], migrated: [u8]) {
     Snapshot.replace_if_unchanged,
   ]
 
-  back_up(top, name, original)
+  _ = back_up(top, name, original)
   Snapshot { bytes: copy original }.replace_if_unchanged(path_in(top, name), migrated)
 }
 

@@ -82,3 +82,16 @@ test "after a power cut, the file is the old one, or the new one with its backup
   expect contents == "old" or (contents == "new" and io.read_text("a.bak") == "old")
   if changes == 20 { expect contents == "new" }  // So no step was left out.
 }
+
+// If the edit were then undone, the file would be replaced with no backup of what it held.
+test "a copy of a file that was edited after it was read doesn't count as its backup" {
+  Fs.files["a"] = each("edited", "odd").bytes
+  expect back_up(".", "a", "old") fails io.Error { reason: :changed, .. }
+}
+
+test "a backup with other bytes of the same size isn't reused" {
+  Fs.files["a"] = "old".bytes
+  Fs.files["a.bak"] = "odd".bytes
+  replace_file(".", "a", "old", "new")
+  expect io.read_text("a.bak") == "odd" and io.read_text("a.bak.1") == "old"
+}
