@@ -2,6 +2,7 @@
 import file_changes { Snapshot }
 import file_details
 import io
+import ./tree { path_in }
 
 // A file's backups are FILE.bak, FILE.bak.1, FILE.bak.2 and so on.
 fn backup_name(name: Str, number: Size) -> Text {
@@ -12,10 +13,6 @@ pub fn is_backup(name: Str) -> Bool {
   (stem, some(extension)) = name.cut_last('.') else return false
   is_number = not extension.is_empty() and extension.bytes.all(byte => byte.is_digit())
   extension == "bak" or (is_number and stem.ends_with(".bak"))
-}
-
-fn path_in(top: Path, name: Str) -> Path {
-  top.inside(name) else panic("the name comes from a walk of `top`")
 }
 
 // Whether the file at `path` has been read, and had just these bytes.

@@ -21,13 +21,25 @@ Options is cli.Cli {
   comments as "--comments STYLE", table_file as "TABLE", tree as "TREE"
 }
 
-// A file is written only with --write, only if it has rewrites, and only by `replace_file`, which
-// makes its backup first.
-claim before backups.replace_file(_, _, original, saved) {
-  any cli.read<Options>(_, _, _, _, _) returned options { options.write }
+// A file is written only with --write, only in TREE, and only by `replace_file`, which makes its
+// backup first.
+claim before backups.replace_file(top, _, _, _) {
+  last cli.read<Options> returned options and options.write and top == options.tree.path()
+}
+
+// It's the file that has just been read, it has rewrites, and it gets its own migrated text.
+claim before backups.replace_file(top, name, original, saved) inside migrate_file {
+  any io.read(from, _) returned contents { top.inside(name) == from and contents == original }
     and any Migrator.migrate(_, text) returned migrated {
       text == original and migrated.text == saved and not migrated.rewrites.is_empty()
     }
+}
+
+// Every file is migrated with the table and the comments that the operator chose.
+claim before Migrator.migrate(migrator, _) {
+  last cli.read<Options> returned options and any load_migrator(path, style) returned loaded {
+    path == options.table_file.path() and style == options.comments and identical(loaded, migrator)
+  }
 }
 
 claim never uses files except [files.read, io.lock, io.sync_parent, backups.replace_file]
@@ -44,6 +56,12 @@ fn warn(message: Str) {
 }
 
 fn load_migrator(path: Path, style: CommentStyle) -> Migrator {
+  claim if succeeds {
+    result.style == style and any io.read_text(from, _) returned text {
+      from == path and renames.parse(text) returns table and table == result.table
+    }
+  }
+
   table = renames.parse(io.read_text(path)) catch renames.InvalidTable(e) {
     fail Refusal { message: "{path.display()}:{e.line_number}: {e.problem.message()}" }
   }
@@ -65,7 +83,7 @@ fn migrate_file(migrator: Migrator, top: Path, entry: io.WalkEntry, write: Bool)
     return []
   }
 
-  original = io.read(entry.path)
+  original = io.read(tree.path_in(top, entry.name))
   if original.has(0) {
     warn("skipped {entry.path.display()}: it's binary")
     return []

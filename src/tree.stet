@@ -36,3 +36,7 @@ pub fn list(top: Path, table_path: Path) -> Listing {
 
   Listing { entries, failures }
 }
+
+pub fn path_in(top: Path, name: Str) -> Path {
+  top.inside(name) else panic("the name comes from a walk of `top`")
+}
