@@ -4,12 +4,23 @@ import file_details
 import io
 import ./tree { path_in }
 
+// Whether the name ends in `.bak`, or in `.bak.` and a number.
+pub spec fn is_backup_name(name: [u8]) -> Bool {
+  name.ends_with(".bak") or any at in 0..name.size {
+    name[..at].ends_with(".bak.") and every byte in name[at..] { '0' <= byte <= '9' }
+  }
+}
+
 // A file's backups are FILE.bak, FILE.bak.1, FILE.bak.2 and so on.
 fn backup_name(name: Str, number: Size) -> Text {
+  claim result.starts_with("{name}.bak") and is_backup_name(result)
+
   if number == 0 { "{name}.bak" } else { "{name}.bak.{number}" }
 }
 
 pub fn is_backup(name: Str) -> Bool {
+  claim result == is_backup_name(name)
+
   (stem, some(extension)) = name.cut_last('.') else return false
   is_number = not extension.is_empty() and extension.bytes.all(byte => byte.is_digit())
   extension == "bak" or (is_number and stem.ends_with(".bak"))
@@ -83,6 +94,11 @@ pub fn replace_file(top: Path, name: Str, original: [u8], migrated: [u8]) {
   }
 
   claim if succeeds { Snapshot.replace_if_unchanged returned _ }
+
+  // The only file that's created has a backup's name, and `copy_new` never replaces anything.
+  claim before file_details.copy_new(_, created, _) {
+    any backup_name(of, _) returned backup { of == name and top.inside(backup) == created }
+  }
 
   claim never uses files except [
     files.read,

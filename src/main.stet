@@ -27,13 +27,8 @@ claim before backups.replace_file(top, _, _, _) {
   last cli.read<Options> returned options and options.write and top == options.tree.path()
 }
 
-// It's the file that has just been read, it has rewrites, and it gets its own migrated text.
-claim before backups.replace_file(top, name, original, saved) inside migrate_file {
-  any io.read(from, _) returned contents { top.inside(name) == from and contents == original }
-    and any Migrator.migrate(_, text) returned migrated {
-      text == original and migrated.text == saved and not migrated.rewrites.is_empty()
-    }
-}
+// No backup is overwritten, since only `replace_file` writes.
+claim before backups.replace_file(_, name, _, _) { not backups.is_backup_name(name) }
 
 // Every file is migrated with the table and the comments that the operator chose.
 claim before Migrator.migrate(migrator, _) {
@@ -43,6 +38,7 @@ claim before Migrator.migrate(migrator, _) {
 }
 
 claim never uses files except [files.read, io.lock, io.sync_parent, backups.replace_file]
+claim never uses backups.replace_file except [migrate_file]
 
 const program = "migrate-directives"
 
@@ -72,6 +68,17 @@ fn load_migrator(path: Path, style: CommentStyle) -> Migrator {
 
 // Returns the file's rewrites, which have been saved if `write` is true.
 fn migrate_file(migrator: Migrator, top: Path, entry: io.WalkEntry, write: Bool) -> List<Rewrite> {
+  // The file that's replaced is the one that was read. It has rewrites, and gets its migrated text.
+  claim before backups.replace_file(folder, name, original, saved) {
+    any io.read(from, _) returned contents { folder.inside(name) == from and contents == original }
+      and any Migrator.migrate(_, text) returned migrated {
+        text == original and migrated.text == saved and not migrated.rewrites.is_empty()
+      }
+  }
+
+  // No backup is migrated, even in a dry run.
+  claim if backups.is_backup_name(entry.name) { Migrator.migrate never called }
+
   if backups.is_backup(entry.name) {
     if write { backups.sync_earlier_run(top, entry.name) }
     return []

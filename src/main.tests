@@ -68,6 +68,16 @@ test "a second run writes nothing" with scenarios {
   })
 }
 
+test "earlier backups are neither migrated nor overwritten" with scenarios {
+  with_tool(() => {
+    earlier = ["a.bak", "a.bak.2", "gone.bak", "gone.bak.10"]
+    for name in earlier { write_file("web/{name}", "ssl {name}") }
+    write_file("web/a", "ssl on")
+    expect run_command(each("table web", "--write table web")).stdout == "web/a:1: ssl -> tls\n"
+    for name in earlier { expect read_file("web/{name}") == "ssl {name}" }
+  })
+}
+
 test "a file that can't be replaced isn't reported as rewritten" with scenarios {
   with_tool(() => {
     file_details.chmod("etc/main.conf", 0o444)

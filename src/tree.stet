@@ -38,5 +38,7 @@ pub fn list(top: Path, table_path: Path) -> Listing {
 }
 
 pub fn path_in(top: Path, name: Str) -> Path {
+  claim top.inside(name) == result
+
   top.inside(name) else panic("the name comes from a walk of `top`")
 }
