@@ -1,5 +1,5 @@
 // Migrates the text of one file.
-part proofs/migration
+part proofs/migration, proofs/listing
 
 import extra/multi_search
 import ./plain
@@ -64,6 +64,19 @@ spec fn is_accurate(rewrite: Rewrite, table: Table, text: [u8]) -> Bool {
     and rewrite.line_number == line_at(text, rewrite.start)
 }
 
+// What someone would get by making just these rewrites by hand, from the last to the first.
+spec fn with_rewrites(table: Table, text: [u8], rewrites: [Rewrite]) -> [u8] {
+  decreases rewrites.size
+
+  last = rewrites.last() else return text
+  rename = table.renames.get(last.rename_index) else return []
+  end = last.start + rename.old_key.size
+  if end > text.size { return [] }
+  with_rewrites(table, text[..last.start], rewrites[..rewrites.size - 1])
+    + rename.new_key
+    + text[end..]
+}
+
 // Replaces each old key that's a whole word outside strings and comments.
 pub fn Migrator.migrate(self, text: [u8]) -> Migration {
   // Every such key is replaced, and nothing else is.
@@ -79,6 +92,26 @@ pub fn Migrator.migrate(self, text: [u8]) -> Migration {
   // Each rewrite's old key is in the original text, on the line that's reported.
   claim every rewrite in result.rewrites { is_accurate(rewrite, @table, text) }
 
+  // The list has every such key and nothing else, in order and once each.
+  claim every start in 0..text.size {
+    if plain.rename_due(@table, @style, text, start) is not none {
+      any rewrite in result.rewrites { rewrite.start == start }
+    }
+  }
+
+  claim every rewrite in result.rewrites {
+    plain.rename_due(@table, @style, text, rewrite.start) == rewrite.rename_index
+  }
+
+  claim every later in 0..result.rewrites.size {
+    every earlier in 0..later {
+      result.rewrites[earlier].start < result.rewrites[later].start
+    }
+  }
+
+  // The text changes just as the list says.
+  claim result.text == with_rewrites(@table, text, result.rewrites)
+
   var migrated = List<u8>(), rewrites = List<Rewrite>()
   var at = 0, state = State.start, line_number = 1
 
@@ -89,7 +122,12 @@ pub fn Migrator.migrate(self, text: [u8]) -> Migration {
       == plain.migrated(@table, @style, :start, text)
     invariant (rewrites.is_empty() and plain.is_up_to_date(@table, @style, state, text[at..]))
       == plain.is_up_to_date(@table, @style, :start, text)
+    invariant state == syntax.state_at(@style, text, at)
+    invariant is_listed_up_to(@table, @style, text, at, rewrites, migrated)
 
+    proof lists_gap(@table, @style, text, at, found.start, rewrites, migrated)
+    proof syntax.reads_on(@style, text, at, found.start)
+    proof syntax.reads_on(@style, text, found.start, found.end)
     proof copies_gap(@table, @style, state, text, at, found.start)
     gap = text[at..found.start]
     migrated.extend(gap)
@@ -103,9 +141,13 @@ pub fn Migrator.migrate(self, text: [u8]) -> Migration {
     proof only_longest_applies(@table, @style, state, text, found)
     if state.key_may_start and syntax.key_may_end(@style, text[found.end..]) {
       proof syntax.key_is_a_word(@style, state, rename.old_key)
+      rewrite = Rewrite { start: found.start, line_number, rename_index: found.index }
+      proof lists_key(@table, @style, text, rewrite, rewrites, migrated)
       migrated.extend(rename.new_key)
-      rewrites.push(Rewrite { start: found.start, line_number, rename_index: found.index })
+      rewrites.push(rewrite)
     } else {
+      proof none_due_in_word(@table, @style, text, found.start, found.end)
+      proof lists_copy(@table, @style, text, found.start, found.end, rewrites, migrated)
       proof copies_word(@table, @style, state, text, found.start, found.end)
       migrated.extend(rename.old_key)
     }
@@ -115,6 +157,7 @@ pub fn Migrator.migrate(self, text: [u8]) -> Migration {
   }
 
   proof copies_gap(@table, @style, state, text, at, text.size)
+  proof lists_gap(@table, @style, text, at, text.size, rewrites, migrated)
   migrated.extend(text[at..])
   Migration { text: migrated, rewrites }
 }

@@ -20,6 +20,12 @@ pub spec fn rename_at(table: Table, style: CommentStyle, state: State, rest: [u8
   table.renames.find_where(rename => is_key_at(rename.old_key, style, state, rest))
 }
 
+// Which of the table's renames applies at this position in a whole text.
+pub spec fn rename_due(table: Table, style: CommentStyle, text: [u8], at: Int) -> Int? {
+  if at < 0 or at >= text.size { return none }
+  rename_at(table, style, syntax.state_at(style, text, at), text[at..])
+}
+
 pub spec fn migrated(table: Table, style: CommentStyle, state: State, rest: [u8]) -> [u8] {
   decreases rest.size
 

@@ -79,6 +79,25 @@ pub spec fn state_after(style: CommentStyle, from: State, text: [u8]) -> State {
   }
 }
 
+// The state just before the byte at `at`, when the text is read from its start.
+pub spec fn state_at(style: CommentStyle, text: [u8], at: Int) -> State {
+  decreases max(at, 0)
+
+  if 0 < at <= text.size {
+    next_state(style, state_at(style, text, at - 1), text[at - 1])
+  } else {
+    :start
+  }
+}
+
+pub proof fn reads_on(style: CommentStyle, text: [u8], from: Int, to: Int) {
+  require 0 <= from <= to <= text.size
+  decreases to - from
+  claim state_after(style, state_at(style, text, from), text[from..to]) == state_at(style, text, to)
+
+  if from < to { reads_on(style, text, from + 1, to) }
+}
+
 // A key leaves the reader in a word, whichever key it is.
 pub proof fn key_is_a_word(style: CommentStyle, from: State, key: [u8]) {
   require key.size > 0, every byte in key { is_key_byte(byte) }
