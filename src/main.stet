@@ -40,6 +40,10 @@ claim before Migrator.migrate(migrator, _) {
 claim never uses files except [files.read, io.lock, io.sync_parent, backups.replace_file]
 claim never uses backups.replace_file except [migrate_file]
 
+// Apart from --help, the report is all that goes to standard output.
+claim never uses Stdout except [print_rewrites, cli.read, cli.report]
+claim never uses print_rewrites except [run]
+
 const program = "migrate-directives"
 
 // Why a table or a file was refused, as a message for the operator.
@@ -68,9 +72,29 @@ fn load_migrator(path: Path, style: CommentStyle) -> Migrator {
 
 // Returns the file's rewrites, which have been saved if `write` is true.
 fn migrate_file(migrator: Migrator, top: Path, entry: io.WalkEntry, write: Bool) -> List<Rewrite> {
+  // Backups, binaries and things that aren't regular files have no rewrites. Any other file has all
+  // of those that `migrate` finds, with or without --write.
+  spec is_read = entry.stat.kind is :file and not backups.is_backup_name(entry.name)
+  claim if succeeds and not is_read { result.is_empty() }
+  claim if succeeds and is_read {
+    any io.read(from, _) returned contents {
+      top.inside(entry.name) == from
+        and if contents.has(0) {
+          result.is_empty()
+        } else {
+          result == migrator.migrate(contents).rewrites
+        }
+    }
+  }
+
+  claim if succeeds and write and not result.is_empty() { backups.replace_file returned _ }
+
   // The file that's replaced is the one that was read. It has rewrites, and gets its migrated text.
   claim before backups.replace_file(folder, name, original, saved) {
-    any io.read(from, _) returned contents { folder.inside(name) == from and contents == original }
+    name == entry.name
+      and any io.read(from, _) returned contents {
+        folder.inside(name) == from and contents == original
+      }
       and any Migrator.migrate(_, text) returned migrated {
         text == original and migrated.text == saved and not migrated.rewrites.is_empty()
       }
@@ -111,7 +135,22 @@ fn migrate_file(migrator: Migrator, top: Path, entry: io.WalkEntry, write: Bool)
   migrated.rewrites
 }
 
+// A line of the report, such as `etc/site.conf:12: ssl -> tls`.
+spec fn line_of(table: renames.Table, file_name: [u8], rewrite: Rewrite) -> [u8] {
+  rename = table.renames.get(rewrite.rename_index) else return []
+  place = file_name + ":" + signed_decimal(rewrite.line_number)
+  place + ": " + rename.old_key + " -> " + rename.new_key + "\n"
+}
+
+spec fn report_of(table: renames.Table, file_name: [u8], rewrites: [Rewrite]) -> [u8] {
+  rewrites.flat_map(rewrite => line_of(table, file_name, rewrite))
+}
+
 fn print_rewrites(table: renames.Table, path: Path, rewrites: [Rewrite]) {
+  claim if succeeds {
+    io.printed() == report_of(table, printf.replace_control_chars(path.display()), rewrites)
+  }
+
   file_name = printf.replace_control_chars(path.display())
   io.with_stdout(
     add => for rewrite in rewrites {
@@ -127,8 +166,47 @@ fn print_rewrites(table: renames.Table, path: Path, rewrites: [Rewrite]) {
   )
 }
 
+spec fn files_with_rewrites() -> Int {
+  migrate_file.calls.count(call => call.result is some(rewrites) and not rewrites.is_empty())
+}
+
 // A file or folder that fails doesn't stop the others from being migrated.
 fn run(options: Options) -> Totals {
+  // Each entry in the listing of TREE gets one turn, in order.
+  claim before migrate_file(_, folder, entry, write) {
+    folder == options.tree.path()
+      and write == options.write
+      and last tree.list(folder, _) returned listing
+      and listing.entries.get(migrate_file.calls.size) == entry
+  }
+
+  claim if succeeds {
+    last tree.list returned listing and migrate_file.calls.size == listing.entries.size
+  }
+
+  // What's printed is the list of the file that has just had its turn, under that file's name.
+  claim before print_rewrites(table, path, printed) {
+    last migrate_file(used, folder, entry, _) returned found
+      and table == used.table
+      and folder.inside(entry.name) == path
+      and printed == found
+  }
+
+  // No list is printed twice or left out.
+  claim before print_rewrites { print_rewrites.calls.size + 1 == files_with_rewrites() }
+  claim if succeeds {
+    print_rewrites.calls.size == files_with_rewrites() and print_rewrites never failed
+  }
+
+  // The totals count what was printed, and every file or folder that failed.
+  claim if succeeds {
+    result.files == files_with_rewrites()
+      and result.rewrites == migrate_file.calls.sum(call => call.result?.size else 0)
+      and last tree.list returned listing
+      and result.failures
+        == listing.failures.size + migrate_file.calls.count(call => call.result is none)
+  }
+
   migrator = load_migrator(options.table_file.path(), options.comments)
   top = options.tree.path()
 
@@ -150,7 +228,7 @@ fn run(options: Options) -> Totals {
     }
 
     if rewrites.is_empty() { continue }
-    print_rewrites(migrator.table, entry.path, rewrites)
+    print_rewrites(migrator.table, tree.path_in(top, entry.name), rewrites)
     totals.rewrites += rewrites.size
     totals.files += 1
   }
@@ -165,6 +243,13 @@ fn Totals.summary(self, write: Bool) -> Text {
 }
 
 fn main() -> u8 {
+  // The exit code is 0 just when the run finished and nothing failed.
+  claim if run called {
+    (result == 0) == (last run returned done and done.failures == 0)
+  }
+
+  claim run.calls.size <= 1
+
   options = cli.read<Options>(program) catch e { return cli.report(e) }
   totals = run(options) catch e {
     warn(match e {

@@ -58,6 +58,15 @@ test "--write replaces the files that have rewrites, and keeps a backup of each"
   })
 }
 
+test "each rewrite has one line of the report, whatever the file is called" with scenarios {
+  with_tool(() => {
+    write_file("web/a\nb", "log ssl ssl\n")
+    shown = "web/a\u{fffd}b"
+    expect run_command(each("table web", "table web/", "--write table web")).stdout
+      == "{shown}:1: log -> log_file\n{shown}:1: ssl -> tls\n{shown}:1: ssl -> tls\n"
+  })
+}
+
 test "a second run writes nothing" with scenarios {
   with_tool(() => {
     expect run_command("--write table etc").exit_code == 0

@@ -51,3 +51,13 @@ ln -s ../outside/new etc/planted.bak
 expect_exit 0 --write table etc
 printf 'ssl on;\n' | diff - etc/planted.bak.1
 test ! -e outside/new
+
+# A name that isn't UTF-8 still leads to its own file and its own backup.
+mkdir latin
+name=latin/$(printf 'caf\351')
+if printf 'ssl on;\n' 2> err > "$name"; then  # Some file systems refuse such a name.
+  expect_exit 0 --write table latin
+  printf 'latin/caf\357\277\275:1: ssl -> tls\n' | diff - out
+  printf 'tls on;\n' | diff - "$name"
+  printf 'ssl on;\n' | diff - "$name.bak"
+fi
