@@ -63,6 +63,9 @@ table Piece          | before: Str        | after: Str         | rewrites: Int {
   apostrophe         | "it's"             | "it's"             | 0
   double_quoted      | `"ssl \" # ' log"` | `"ssl \" # ' log"` | 0
   single_quoted      | `'ssl " key \\'`   | `'ssl " key \\'`   | 0
+  quoted_marks       | `"/* ; // ssl"`    | `"/* ; // ssl"`    | 0
+  escaped_quotes     | `\" ssl \' key`    | `\" tls \' k`      | 2
+  commented_marks    | "#/* ssl \\\n"     | "#/* ssl \\\n"     | 0
   long_string        | "\"\nssl\n\""      | "\"\nssl\n\""      | 0
   comment            | "# ssl ' \" log\n" | "# ssl ' \" log\n" | 0
 }
@@ -75,15 +78,42 @@ table Separator | text: Str {
   crlf          | "\r\n"
 }
 
-test "a file's keys are rewritten, each on its line" (pieces: [(Piece, Separator)]) {
+// A piece that's read differently in one of the styles.
+type Styled = line | block | long_block | against_keys | semicolon
+
+// Returns the piece before and after a migration, and the line of each rewrite, counted from 0.
+table styled_piece(piece: Styled, style: CommentStyle) -> (Str, Str, List<Int>) {
+  :line         | :c   => ("key // ssl \" /* log\n", "k // ssl \" /* log\n", [0])
+  :line         | _    => ("key // ssl", "k // tls", [0, 0])
+  :block        | :c   => ("/* ssl ' // * / log **/ key", "/* ssl ' // * / log **/ k", [0])
+  :block        | _    => ("/* ssl */ key", "/* tls */ k", [0, 0])
+  :long_block   | :c   => ("/*/ ssl\n# \\*/ key", "/*/ ssl\n# \\*/ k", [1])
+  :long_block   | _    => ("/*/ ssl\n# */ key\n", "/*/ tls\n# */ key\n", [0])
+  :against_keys | :c   => ("ssl/**/key//log\n", "tls/**/k//log\n", [0, 0])
+  :against_keys | _    => ("ssl/**/key//log", "ssl/**/key//log", [])
+  :semicolon    | :ini => ("key;ssl \" log \\\nssl", "k;ssl \" log \\\ntls", [0, 1])
+  :semicolon    | _    => ("key;ssl", "k;tls", [0, 0])
+}
+
+type Part = common(Piece) | styled(Styled)
+
+test "a file's keys are rewritten, each on its line" (parts: [(Part, Separator)]) {
+  style = each(CommentStyle.all)
   var before = "", after = "", line_numbers = List<Int>()
-  for (piece, separator) in pieces {
-    line_numbers.grow_by(piece.rewrites, before.count("\n") + 1)
-    before += "{piece.before}{separator.text}"
-    after += "{piece.after}{separator.text}"
+  for (part, separator) in parts {
+    (part_before, part_after, lines) = match part {
+      :common(piece) => (piece.before, piece.after, List.filled(piece.rewrites, 0))
+      :styled(piece) => styled_piece(piece, style)
+    }
+
+    // In an INI file, the semicolon starts a comment, which has to end before the next part.
+    gap = if style is :ini and separator is :semicolon { ";\n" } else { separator.text }
+    line_numbers.append(lines.map(line => before.count("\n") + 1 + line))
+    before += "{part_before}{gap}"
+    after += "{part_after}{gap}"
   }
 
-  migration = migrator_for(sample_table).migrate(before)
+  migration = migrator_for(sample_table, style).migrate(before)
   expect migration.text == after.bytes
   expect migration.rewrites.map(it => it.line_number) == line_numbers
 }
