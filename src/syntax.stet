@@ -56,6 +56,7 @@ pub table next_state(style: CommentStyle, state: State, byte: u8) -> State {
   _    | :escaped                      | '"' or '\'' => :between_words
   _    | :escaped                      | '\\'        => :after_escape
   _    | :in_word                      | '\''        => :in_word  // an apostrophe, as in O'Brien
+  _    | :in_bom_1 or :in_bom_2        | '\''        => :in_word
   _    | :after_angle                  | '/'         => :in_end_tag
   :c   | :after_slash or :in_end_tag   | '/'         => :line_comment
   :c   | :after_slash or :in_end_tag   | '*'         => :block_comment

@@ -42,6 +42,13 @@ test masked_in {
   :ini, "a ;b\n#c\nd//e" => "a ;*\n#*\nd//e"
 }
 
+// In Latin-1, the first byte of a byte-order mark is a letter.
+test "an apostrophe opens no string after a word that starts like a byte-order mark" {
+  word: List<u8> = each([0xef], [0xef, 0xbb], [0xef, 0xbf])
+  expect not advance(:hash, :start, concat([word, "'s"])).is_protected
+  expect advance(:hash, :start, "\u{feff}'s").is_protected
+}
+
 fn key_may_start_after(text: Str) -> Bool { advance(:hash, :start, text).key_may_start }
 
 test "a key may start after a space, punctuation, a string or a byte-order mark" {
