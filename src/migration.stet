@@ -2,6 +2,7 @@
 part proofs/migration, proofs/listing
 
 import extra/multi_search
+import ./grammar
 import ./plain
 import ./renames { Table }
 import ./syntax { CommentStyle, State }
@@ -160,6 +161,16 @@ pub fn Migrator.migrate(self, text: [u8]) -> Migration {
   proof lists_gap(@table, @style, text, at, text.size, rewrites, migrated)
   migrated.extend(text[at..])
   Migration { text: migrated, rewrites }
+}
+
+// No part of a key that's rewritten is in a string or a comment, as the grammar has them.
+pub proof fn rewrites_are_outside(migrator: Migrator, text: [u8], rewrite: Rewrite) {
+  require migrator.migrate(text).rewrites.has(rewrite)
+
+  spec end = rewrite.start + migrator.table.renames[rewrite.rename_index].old_key.size
+  claim every at in rewrite.start..=end { grammar.region_at(migrator.style, text, at) is none }
+
+  grammar.key_is_outside(migrator.style, text, rewrite.start, end)
 }
 
 pub proof fn second_run_changes_nothing(migrator: Migrator, text: [u8]) {

@@ -1,0 +1,129 @@
+// Where a file's strings and comments are, stated a whole one at a time, in the words of README.md.
+// Only proofs use this. It shares nothing with the table of states in syntax.stet, so that a slip
+// in either is found by the proof that they agree.
+part proofs/grammar
+
+import ./syntax { CommentStyle, state_at }
+
+// A string or a comment. Its opening mark is `start..contents`. `end` is just past its closing
+// mark, and is none if the text ends first. Only a comment that runs to the end of a line may do
+// so.
+pub spec data Region { start: Int, contents: Int, end: Int?, must_close: Bool }
+
+spec fn has_at(text: [u8], at: Int, byte: u8) -> Bool { 0 <= at < text.size and text[at] == byte }
+
+spec fn is_in_word(byte: u8) -> Bool {
+  'a' <= byte <= 'z'
+    or 'A' <= byte <= 'Z'
+    or '0' <= byte <= '9'
+    or byte is '_' | '-' | '.' | '$' | '@'
+    or byte > 0x7f
+}
+
+spec fn string_end(text: [u8], quote: u8, from: Int) -> Int? {
+  decreases max(text.size - from, 0)
+  claim if result is some(end) { from < end <= text.size }
+
+  if from >= text.size { return none }
+  if has_at(text, from, quote) { return from + 1 }
+  string_end(text, quote, if has_at(text, from, '\\') { from + 2 } else { from + 1 })
+}
+
+spec fn line_end(text: [u8], from: Int) -> Int? {
+  decreases max(text.size - from, 0)
+  claim if result is some(end) { from < end <= text.size }
+
+  if from >= text.size { return none }
+  if has_at(text, from, '\n') { from + 1 } else { line_end(text, from + 1) }
+}
+
+spec fn block_end(text: [u8], from: Int) -> Int? {
+  decreases max(text.size - from, 0)
+  claim if result is some(end) { from < end <= text.size }
+
+  if from >= text.size { return none }
+  if has_at(text, from, '*') and has_at(text, from + 1, '/') {
+    from + 2
+  } else {
+    block_end(text, from + 1)
+  }
+}
+
+// A word takes in its apostrophes, as in O'Brien.
+spec fn word_end(text: [u8], from: Int) -> Int {
+  decreases max(text.size - from, 0)
+  claim result >= from
+
+  if 0 <= from < text.size and (is_in_word(text[from]) or text[from] == '\'') {
+    word_end(text, from + 1)
+  } else {
+    from
+  }
+}
+
+// The string or the comment that opens at `start`, if one does.
+spec fn region_from(style: CommentStyle, text: [u8], start: Int) -> Region? {
+  is_c_mark = style is :c and has_at(text, start, '/')
+  if has_at(text, start, '"') or has_at(text, start, '\'') {
+    Region {
+      start,
+      contents: start + 1,
+      end: string_end(text, text[start], start + 1),
+      must_close: true,
+    }
+  } else if has_at(text, start, '#') or (style is :ini and has_at(text, start, ';')) {
+    Region { start, contents: start + 1, end: line_end(text, start + 1), must_close: false }
+  } else if is_c_mark and has_at(text, start + 1, '/') {
+    Region { start, contents: start + 2, end: line_end(text, start + 2), must_close: false }
+  } else if is_c_mark and has_at(text, start + 1, '*') {
+    Region { start, contents: start + 2, end: block_end(text, start + 2), must_close: true }
+  } else {
+    none
+  }
+}
+
+// Where the next string or comment could open, if none does at `from`. That's after a whole word,
+// after a backslash and the quote or backslash that it escapes, or else after one byte.
+spec fn plain_end(text: [u8], from: Int) -> Int {
+  claim result > from
+
+  if 0 <= from < text.size and is_in_word(text[from]) { return word_end(text, from + 1) }
+  is_escape = has_at(text, from, '\\')
+    and (has_at(text, from + 1, '"')
+      or has_at(text, from + 1, '\'')
+      or has_at(text, from + 1, '\\'))
+  if is_escape { from + 2 } else { from + 1 }
+}
+
+spec fn region_around(style: CommentStyle, text: [u8], from: Int, at: Int) -> Region? {
+  decreases max(at - from, 0)
+
+  if from >= at { return none }
+  region =
+    region_from(style, text, from) else return region_around(style, text, plain_end(text, from), at)
+  if at < region.contents { return none }
+  if region.end is some(end) and end <= at { region_around(style, text, end, at) } else { region }
+}
+
+// Where the text starts, after any byte-order mark.
+spec fn body_start(text: [u8]) -> Int {
+  if has_at(text, 0, 0xef) and has_at(text, 1, 0xbb) and has_at(text, 2, 0xbf) { 3 } else { 0 }
+}
+
+// The string or the comment that has been opened before `at`, and not yet closed.
+pub spec fn region_at(style: CommentStyle, text: [u8], at: Int) -> Region? {
+  region_around(style, text, body_start(text), at)
+}
+
+// The migrator's reader is in a string or a comment at just the places where the grammar has one.
+pub proof fn reader_agrees(style: CommentStyle, text: [u8], at: Int) {
+  require 0 <= at <= text.size
+
+  spec state = state_at(style, text, at)
+  claim match region_at(style, text, at) {
+    none => not state.is_protected and not state.must_close
+    some(region) => state.is_protected and state.must_close == region.must_close
+  }
+
+  reads_text(style, text, at)
+}

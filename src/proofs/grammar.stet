@@ -1,0 +1,164 @@
+// Why the table of states in syntax.stet finds the strings and comments that the grammar has.
+part of grammar
+
+// Whether the reader is inside the region from `from` to its end, and then between words.
+spec fn stays_inside(
+  style: CommentStyle,
+  text: [u8],
+  from: Int,
+  end: Int?,
+  must_close: Bool,
+) -> Bool {
+  (every at in from..(end else text.size + 1) {
+    state_at(style, text, at).is_protected and state_at(style, text, at).must_close == must_close
+  }) and if end is some(after) { state_at(style, text, after) == :between_words }
+}
+
+proof fn reads_string(style: CommentStyle, text: [u8], quote: u8, from: Int) {
+  require 0 <= from <= text.size, quote is '"' | '\''
+  require state_at(style, text, from) == if quote == '"' { :in_double } else { :in_single }
+  decreases text.size - from
+  claim stays_inside(style, text, from, string_end(text, quote, from), true)
+
+  if from == text.size or text[from] == quote { return }
+  prove state_at(style, text, from + 1).must_close
+  spec next = if text[from] == '\\' { from + 2 } else { from + 1 }
+  if next <= text.size { reads_string(style, text, quote, next) }
+}
+
+proof fn reads_line(style: CommentStyle, text: [u8], from: Int) {
+  require 0 <= from <= text.size, state_at(style, text, from) == :line_comment
+  decreases text.size - from
+  claim stays_inside(style, text, from, line_end(text, from), false)
+
+  if from < text.size and text[from] != '\n' { reads_line(style, text, from + 1) }
+}
+
+proof fn reads_block(style: CommentStyle, text: [u8], from: Int) {
+  spec state = state_at(style, text, from)
+
+  require 0 <= from <= text.size
+  require state == :block_comment or (state == :block_star and not has_at(text, from, '/'))
+  decreases text.size - from
+
+  claim stays_inside(style, text, from, block_end(text, from), true)
+
+  if from == text.size { return }
+  prove state_at(style, text, from + 1)
+    == if text[from] == '*' { :block_star } else { :block_comment }
+  if not (text[from] == '*' and has_at(text, from + 1, '/')) { reads_block(style, text, from + 1) }
+}
+
+// Whether the reader is in a word at `at`, which may so far look like a byte-order mark.
+spec fn is_reading_word(style: CommentStyle, text: [u8], at: Int) -> Bool {
+  match state_at(style, text, at) {
+    :in_word => true
+    :in_bom_1 => not (has_at(text, at, 0xbb) and has_at(text, at + 1, 0xbf))
+    :in_bom_2 => not has_at(text, at, 0xbf)
+    else => false
+  }
+}
+
+proof fn reads_word(style: CommentStyle, text: [u8], from: Int) {
+  require 0 <= from <= text.size, is_reading_word(style, text, from)
+  decreases text.size - from
+
+  spec end = word_end(text, from)
+  claim end <= text.size and every at in from..=end { is_reading_word(style, text, at) }
+  claim end == text.size or not (is_in_word(text[end]) or text[end] == '\'')
+
+  if end > from { reads_word(style, text, from + 1) }
+}
+
+// Whether the reader is outside strings and comments at `at`, and nothing that it has read goes on
+// into the next byte.
+spec fn is_at_boundary(style: CommentStyle, text: [u8], at: Int) -> Bool {
+  0 <= at <= text.size and match state_at(style, text, at) {
+    :start => at == 0 and body_start(text) == 0
+    :between_words | :after_angle | :after_escape => true
+    :in_word | :in_bom_1 | :in_bom_2 =>
+      at == text.size or not (is_in_word(text[at]) or text[at] == '\'')
+    :after_slash | :in_end_tag =>
+      not (style is :c and (has_at(text, at, '/') or has_at(text, at, '*')))
+    :escaped => not (has_at(text, at, '"') or has_at(text, at, '\'') or has_at(text, at, '\\'))
+    else => false
+  }
+}
+
+proof fn reads_plain(style: CommentStyle, text: [u8], from: Int) {
+  require is_at_boundary(style, text, from),
+    from < text.size,
+    region_from(style, text, from) is none
+
+  spec end = plain_end(text, from)
+  claim is_at_boundary(style, text, end)
+  claim every at in from..=end { not state_at(style, text, at).is_protected }
+
+  prove state_at(style, text, from + 1)
+    == syntax.next_state(style, state_at(style, text, from), text[from])
+  if is_in_word(text[from]) { reads_word(style, text, from + 1) }
+}
+
+proof fn reads_region(style: CommentStyle, text: [u8], region: Region) {
+  require is_at_boundary(style, text, region.start),
+    region_from(style, text, region.start) == region
+  claim every at in region.start..region.contents { not state_at(style, text, at).is_protected }
+
+  claim stays_inside(style, text, region.contents, region.end, region.must_close)
+
+  spec mark = text[region.start]
+  prove state_at(style, text, region.start + 1)
+    == syntax.next_state(style, state_at(style, text, region.start), mark)
+  if mark is '"' | '\'' {
+    reads_string(style, text, mark, region.contents)
+  } else if region.must_close {
+    reads_block(style, text, region.contents)
+  } else {
+    reads_line(style, text, region.contents)
+  }
+}
+
+// Whether the reader's state at `at` fits this answer of the grammar's.
+spec fn fits(style: CommentStyle, text: [u8], at: Int, found: Region?) -> Bool {
+  state = state_at(style, text, at)
+  region = found else return not state.is_protected
+  state.is_protected and state.must_close == region.must_close
+}
+
+proof fn reads_from(style: CommentStyle, text: [u8], from: Int, at: Int) {
+  require is_at_boundary(style, text, from), from <= at <= text.size
+  decreases at - from
+  claim fits(style, text, at, region_around(style, text, from, at))
+
+  if from == at { return }
+  if region_from(style, text, from) is some(region) {
+    reads_region(style, text, region)
+    if region.end is some(end) and end <= at { reads_from(style, text, end, at) }
+  } else {
+    reads_plain(style, text, from)
+    if plain_end(text, from) <= at { reads_from(style, text, plain_end(text, from), at) }
+  }
+}
+
+proof fn reads_text(style: CommentStyle, text: [u8], at: Int) {
+  require 0 <= at <= text.size
+  claim fits(style, text, at, region_at(style, text, at))
+
+  if body_start(text) > 0 {
+    prove state_at(style, text, 1) == :in_bom_1
+    prove state_at(style, text, 2) == :in_bom_2
+    prove state_at(style, text, 3) == :between_words
+  }
+
+  if at >= body_start(text) { reads_from(style, text, body_start(text), at) }
+}
+
+pub proof fn key_is_outside(style: CommentStyle, text: [u8], from: Int, to: Int) {
+  require 0 <= from <= to <= text.size, every at in from..to { syntax.is_key_byte(text[at]) }
+  require not state_at(style, text, from).is_protected
+  decreases to - from
+  claim every at in from..=to { region_at(style, text, at) is none }
+
+  reader_agrees(style, text, from)
+  if from < to { key_is_outside(style, text, from + 1, to) }
+}
