@@ -1,8 +1,9 @@
-// Where a file's strings and comments are, stated a whole one at a time, in the words of README.md.
+// Where a file's strings, comments and words are, stated a whole one at a time.
 // Only proofs use this. It shares nothing with the table of states in syntax.stet, so that a slip
 // in either is found by the proof that they agree.
 part proofs/grammar
 
+import ./plain
 import ./syntax { CommentStyle, state_at }
 
 // A string or a comment. Its opening mark is `start..contents`. `end` is just past its closing
@@ -113,6 +114,32 @@ spec fn body_start(text: [u8]) -> Int {
 // The string or the comment that has been opened before `at`, and not yet closed.
 pub spec fn region_at(style: CommentStyle, text: [u8], at: Int) -> Region? {
   region_around(style, text, body_start(text), at)
+}
+
+// Whether what comes before `at` makes a word there part of a longer word or of a path.
+spec fn is_joined_before(style: CommentStyle, text: [u8], at: Int) -> Bool {
+  if at == body_start(text) or region_at(style, text, at - 1) is not none { return false }
+  previous = text.get(at - 1) else return false
+  match previous {
+    '\\' => true
+    '/' => not has_at(text, at - 2, '<')    // `</Section>` isn't a path.
+    '\'' => not has_at(text, at - 2, '\\')  // It's an apostrophe, unless it's an escaped quote.
+    else => is_in_word(previous)
+  }
+}
+
+// The same for what comes after a word that ends at `at`.
+spec fn is_joined_after(style: CommentStyle, text: [u8], at: Int) -> Bool {
+  next = text.get(at) else return false
+  is_in_word(next) or (next == '/' and region_from(style, text, at) is none)
+}
+
+// Whether `key` is at `at` as a whole word, outside strings and comments.
+pub spec fn is_bare_word(style: CommentStyle, text: [u8], at: Int, key: [u8]) -> Bool {
+  appears_at(text, key, at)
+    and region_at(style, text, at) is none
+    and not is_joined_before(style, text, at)
+    and not is_joined_after(style, text, at + key.size)
 }
 
 // The migrator's reader is in a string or a comment at just the places where the grammar has one.

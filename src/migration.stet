@@ -173,6 +173,19 @@ pub proof fn rewrites_are_outside(migrator: Migrator, text: [u8], rewrite: Rewri
   grammar.key_is_outside(migrator.style, text, rewrite.start, end)
 }
 
+// A key is rewritten at just the places where the grammar has it as a word by itself.
+pub proof fn rewrites_bare_words(migrator: Migrator, text: [u8], at: Size, index: Size) {
+  require index < migrator.table.renames.size
+
+  spec key = migrator.table.renames[index].old_key
+  claim grammar.is_bare_word(migrator.style, text, at, key)
+    == any rewrite in migrator.migrate(text).rewrites {
+      rewrite.start == at and rewrite.rename_index == index
+    }
+
+  if at < text.size { grammar.words_agree(migrator.style, text, at, key) }
+}
+
 pub proof fn second_run_changes_nothing(migrator: Migrator, text: [u8]) {
   spec once = migrator.migrate(text).text
   claim migrator.migrate(once).rewrites.is_empty() and migrator.migrate(once).text == once

@@ -162,3 +162,36 @@ pub proof fn key_is_outside(style: CommentStyle, text: [u8], from: Int, to: Int)
   reader_agrees(style, text, from)
   if from < to { key_is_outside(style, text, from + 1, to) }
 }
+
+proof fn key_start_agrees(style: CommentStyle, text: [u8], at: Int) {
+  require 0 <= at < text.size
+  claim state_at(style, text, at).key_may_start
+    == (region_at(style, text, at) is none and not is_joined_before(style, text, at))
+
+  reader_agrees(style, text, at)
+  if at > 0 { reader_agrees(style, text, at - 1) }
+  prove if at >= 1 {
+    state_at(style, text, at)
+      == syntax.next_state(style, state_at(style, text, at - 1), text[at - 1])
+  }
+
+  prove if at >= 2 {
+    state_at(style, text, at - 1)
+      == syntax.next_state(style, state_at(style, text, at - 2), text[at - 2])
+  }
+
+  prove if at >= 3 {
+    state_at(style, text, at - 2)
+      == syntax.next_state(style, state_at(style, text, at - 3), text[at - 3])
+  }
+
+  prove if at >= 4 { state_at(style, text, at - 3) != :start }
+}
+
+pub proof fn words_agree(style: CommentStyle, text: [u8], at: Int, key: [u8]) {
+  require 0 <= at < text.size
+  claim is_bare_word(style, text, at, key)
+    == plain.is_key_at(key, style, state_at(style, text, at), text[at..])
+
+  key_start_agrees(style, text, at)
+}
