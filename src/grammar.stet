@@ -142,6 +142,25 @@ pub spec fn is_bare_word(style: CommentStyle, text: [u8], at: Int, key: [u8]) ->
     and not is_joined_after(style, text, at + key.size)
 }
 
+// Whether `key` is at `at`, and might be a whole word if the quotes before it paired up another
+// way.
+pub spec fn stands_alone(style: CommentStyle, text: [u8], at: Int, key: [u8]) -> Bool {
+  appears_at(text, key, at)
+    and not (text.get(at - 1) is some(previous) and previous <= 0x7f and is_in_word(previous))
+    and not is_joined_after(style, text, at + key.size)
+}
+
+// If the text ends inside a string or a block comment, where that starts.
+pub spec fn unclosed_start(style: CommentStyle, text: [u8]) -> Int? {
+  if region_at(style, text, text.size) is some(region) and region.must_close {
+    region.start
+  } else {
+    none
+  }
+}
+
+pub spec fn line_at(text: [u8], at: Int) -> Int { 1 + text[..at].count(byte => byte == '\n') }
+
 // The migrator's reader is in a string or a comment at just the places where the grammar has one.
 pub proof fn reader_agrees(style: CommentStyle, text: [u8], at: Int) {
   require 0 <= at <= text.size

@@ -3,6 +3,7 @@ import cli
 import io
 import printf
 import ./backups
+import ./grammar
 import ./migration { Migrator, Rewrite }
 import ./renames
 import ./syntax { CommentStyle }
@@ -70,10 +71,16 @@ fn load_migrator(path: Path, style: CommentStyle) -> Migrator {
     else fail Refusal { message: "{path.display()}: the table is too large" }
 }
 
+// Whether the text ends inside a string or a block comment, and mentions an old key.
+spec fn is_untrusted(migrator: Migrator, text: [u8]) -> Bool {
+  grammar.unclosed_start(migrator.style, text) is not none
+    and migration.mentions_old_key(migrator.table, migrator.style, text)
+}
+
 // Returns the file's rewrites, which have been saved if `write` is true.
 fn migrate_file(migrator: Migrator, top: Path, entry: io.WalkEntry, write: Bool) -> List<Rewrite> {
-  // Backups, binaries and things that aren't regular files have no rewrites. Any other file has all
-  // of those that `migrate` finds, with or without --write.
+  // Backups, binaries and things that aren't regular files have no rewrites. Any other file either
+  // fails or has all of those that `migrate` finds, with or without --write.
   spec is_read = entry.stat.kind is :file and not backups.is_backup_name(entry.name)
   claim if succeeds and not is_read { result.is_empty() }
   claim if succeeds and is_read {
@@ -82,7 +89,7 @@ fn migrate_file(migrator: Migrator, top: Path, entry: io.WalkEntry, write: Bool)
         and if contents.has(0) {
           result.is_empty()
         } else {
-          result == migrator.migrate(contents).rewrites
+          not is_untrusted(migrator, contents) and result == migrator.migrate(contents).rewrites
         }
     }
   }
@@ -98,6 +105,18 @@ fn migrate_file(migrator: Migrator, top: Path, entry: io.WalkEntry, write: Bool)
       and any Migrator.migrate(_, text) returned migrated {
         text == original and migrated.text == saved and not migrated.rewrites.is_empty()
       }
+  }
+
+  // A file that ends inside a string or a block comment is never replaced.
+  claim before backups.replace_file(_, _, original, _) {
+    grammar.unclosed_start(migrator.style, original) is none
+  }
+
+  // A file is refused for no other reason.
+  claim if fails Refusal(_) {
+    any io.read(from, _) returned contents {
+      top.inside(entry.name) == from and is_untrusted(migrator, contents)
+    }
   }
 
   // No backup is migrated, even in a dry run.

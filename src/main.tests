@@ -172,6 +172,19 @@ test "a file with an old key and a string that's never closed is left alone" wit
   })
 }
 
+// The stray mark hides the key, which would otherwise be passed over in silence.
+test "a dry run reports an old key behind a mark that's never closed" with scenarios {
+  with_tool(() => {
+    (style, mark) = each(("hash", "'"), ("ini", "\""), ("c", "/*"))
+    write_file("web/a", "port 80\n{mark}\nssl on\n")
+    expect run_command("--comments {style} table web") == CommandResult {
+      exit_code: 1,
+      stderr: "migrate-directives: web/a:2: not migrated, as a string or a comment is never closed\n"
+        + "would rewrite 0 keys in 0 files, with 1 error\n",
+    }
+  })
+}
+
 test "--comments says which comments the files have" with scenarios {
   with_tool(() => {
     write_file("web/a", "// ssl\n; log\n# ssl\n")

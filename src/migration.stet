@@ -2,7 +2,7 @@
 part proofs/migration, proofs/listing
 
 import extra/multi_search
-import ./grammar
+import ./grammar { line_at }
 import ./plain
 import ./renames { Table }
 import ./syntax { CommentStyle, State }
@@ -55,8 +55,6 @@ fn Migrator.next_match(self, text: [u8], from: Int) -> multi_search.Match? {
 pub data Rewrite { start: Size, line_number: Int, rename_index: Size }
 
 pub data Migration { text: List<u8>, rewrites: List<Rewrite> }
-
-spec fn line_at(text: [u8], at: Int) -> Int { 1 + text[..at].count(byte => byte == '\n') }
 
 spec fn is_accurate(rewrite: Rewrite, table: Table, text: [u8]) -> Bool {
   rewrite.start < text.size
@@ -112,6 +110,13 @@ pub fn Migrator.migrate(self, text: [u8]) -> Migration {
 
   // The text changes just as the list says.
   claim result.text == with_rewrites(@table, text, result.rewrites)
+
+  // A text that doesn't mention an old key has no rewrites, however its quotes pair up.
+  claim result.rewrites.is_empty() or mentions_old_key(@table, @style, text) by {
+    if result.rewrites.first() is some(first) {
+      due_key_stands_alone(@table, @style, text, first.start)
+    }
+  }
 
   var migrated = List<u8>(), rewrites = List<Rewrite>()
   var at = 0, state = State.start, line_number = 1
@@ -194,10 +199,25 @@ pub proof fn second_run_changes_nothing(migrator: Migrator, text: [u8]) {
   plain.keeps_up_to_date_text(migrator.table, migrator.style, :start, once)
 }
 
+pub spec fn mentions_old_key(table: Table, style: CommentStyle, text: [u8]) -> Bool {
+  is_mentioned_before(table, style, text, text.size)
+}
+
+spec fn is_mentioned_before(table: Table, style: CommentStyle, text: [u8], end: Int) -> Bool {
+  any at in 0..end {
+    any rename in table.renames { grammar.stands_alone(style, text, at, rename.old_key) }
+  }
+}
+
 // Returns whether an old key stands by itself anywhere, even in a string or a comment.
 pub fn Migrator.is_mentioned_in(self, text: [u8]) -> Bool {
+  claim result == mentions_old_key(@table, @style, text)
+
   var at = 0
   while @next_match(text, at) is some(found) {
+    invariant 0 <= at <= text.size and not is_mentioned_before(@table, @style, text, at)
+
+    proof only_longest_stands_alone(@table, @style, text, at, found)
     follows_word = text.get(found.start - 1) is some(byte) and syntax.is_key_byte(byte)
     if not follows_word and syntax.key_may_end(@style, text[found.end..]) { return true }
     at = found.end

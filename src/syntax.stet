@@ -1,4 +1,5 @@
 // What the migrator knows of the configuration language: where its strings, comments and words are.
+import ./grammar
 
 // Returns whether the byte can be part of a key. `$` and `@` count, so that the variable `$ssl`
 // and the address `ssl@example.org` aren't mistaken for the key `ssl`.
@@ -138,11 +139,23 @@ pub fn key_may_end(style: CommentStyle, rest: [u8]) -> Bool {
 
 // If the text ends inside a string or a block comment, returns the line on which that began.
 pub fn unclosed_line_number(style: CommentStyle, text: [u8]) -> Int? {
+  claim match grammar.unclosed_start(style, text) {
+    some(start) => result == grammar.line_at(text, start)
+    none => result is none
+  }
+
   var state = State.start, opened_at = 0
   for at, byte in text {
+    invariant state == state_at(style, text, at)
+    invariant 0 <= opened_at <= at and not state_at(style, text, opened_at).is_protected
+    invariant if state.is_protected {
+      every inside in opened_at + 1..=at { state_at(style, text, inside).is_protected }
+    }
+
     if not state.is_protected { opened_at = at }
     state = next_state(style, state, byte)
   }
 
+  proof grammar.unclosed_agrees(style, text, opened_at)
   if state.must_close { 1 + text[..opened_at].count(byte => byte == '\n') } else { none }
 }

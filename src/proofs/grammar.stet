@@ -122,7 +122,11 @@ proof fn reads_region(style: CommentStyle, text: [u8], region: Region) {
 spec fn fits(style: CommentStyle, text: [u8], at: Int, found: Region?) -> Bool {
   state = state_at(style, text, at)
   region = found else return not state.is_protected
-  state.is_protected and state.must_close == region.must_close
+  state.must_close == region.must_close
+    and 0 <= region.start < region.contents <= at <= text.size
+    and line_at(text, region.start) == line_at(text, region.contents - 1)
+    and not state_at(style, text, region.contents - 1).is_protected
+    and every inside in region.contents..=at { state_at(style, text, inside).is_protected }
 }
 
 proof fn reads_from(style: CommentStyle, text: [u8], from: Int, at: Int) {
@@ -194,4 +198,23 @@ pub proof fn words_agree(style: CommentStyle, text: [u8], at: Int, key: [u8]) {
     == plain.is_key_at(key, style, state_at(style, text, at), text[at..])
 
   key_start_agrees(style, text, at)
+}
+
+// A text that ends inside a region was last outside one on the line where that starts.
+pub proof fn unclosed_agrees(style: CommentStyle, text: [u8], opened_at: Int) {
+  spec state = state_at(style, text, text.size)
+
+  require 0 <= opened_at <= text.size, not state_at(style, text, opened_at).is_protected
+  require if state.is_protected {
+    every at in opened_at + 1..=text.size { state_at(style, text, at).is_protected }
+  }
+
+  claim match unclosed_start(style, text) {
+    none => not state.must_close
+    some(start) => state.must_close
+      and 0 <= start <= text.size
+      and line_at(text, start) == line_at(text, opened_at)
+  }
+
+  reads_text(style, text, text.size)
 }

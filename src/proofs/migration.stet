@@ -83,3 +83,23 @@ proof fn copies_word(
   spec next = syntax.next_state(style, state, text[from])
   if from + 1 < to { copies_word(table, style, next, text, from + 1, to) }
 }
+
+// A shorter match is followed by a byte of the longest one, and a later one follows such a byte.
+proof fn only_longest_stands_alone(
+  table: Table,
+  style: CommentStyle,
+  text: [u8],
+  from: Int,
+  found: multi_search.Match,
+) {
+  require 0 <= from <= found.start, has_no_match(table, text, from, found.start)
+  require is_longest_match(table, text, found), not is_mentioned_before(table, style, text, from)
+  claim is_mentioned_before(table, style, text, found.end)
+    == grammar.stands_alone(style, text, found.start, table.renames[found.index].old_key)
+}
+
+proof fn due_key_stands_alone(table: Table, style: CommentStyle, text: [u8], at: Int) {
+  claim if plain.rename_due(table, style, text, at) is some(index) {
+    grammar.stands_alone(style, text, at, table.renames[index].old_key)
+  }
+}
