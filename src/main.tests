@@ -1,6 +1,7 @@
 // These tests run the real main on a simulated machine.
 import file_details
 import io
+import sim
 import server/scenarios {
   CommandResult, check_all_or_nothing, check_concurrent, read_file, run_command, write_file,
 }
@@ -132,6 +133,23 @@ test "hidden files are migrated, but not the table, version control or binaries"
   })
 }
 
+test "--write leaves version control, and the table under any name, as they are" with scenarios {
+  with_tool(() => {
+    kept = ["web/.git", "web/a/.hg/hgrc", "web/b/.svn/c/entries", "web/table"]
+    for name in kept { write_file(name, "ssl tls\n") }
+    write_file("web/.gitignore", "ssl\n")
+    file_details.make_hard_link("web/table", "web/same_table")
+    file_details.make_symlink("web/table", "link")
+    expect run_command("--write link web") == CommandResult {
+      stdout: "web/.gitignore:1: ssl -> tls\n",
+      stderr: "rewrote 1 key in 1 file\n",
+    }
+
+    for name in kept { expect read_file(name) == "ssl tls\n" }
+    expect io.read_text("web/same_table") == "ssl tls\n"
+  })
+}
+
 test "a file or a folder that can't be read doesn't stop the others" with scenarios {
   with_tool(() => {
     name = each("main.conf", "sites")
@@ -154,6 +172,50 @@ test "two runs that write act as if one ran after the other" with scenarios {
   with_tool(() => {
     write_file("other", "tls secure\nport listen\n")
     check_concurrent("--write table etc", each("--write table etc", "--write other etc"))
+  })
+}
+
+type EditOutcome = migrated_too | file_left_alone | lost | made_afterward
+
+// Edits a file just before a run's nth file operation. Returns none if the run has fewer.
+fn edit_before(operation: Int) -> EditOutcome? {
+  folder = "run{operation}"
+  write_file("{folder}/a", "ssl on")
+  (run, edit_made) = sim.pause_at_file_operation(
+    operation,
+    1m,
+    () => run_command("--write table {folder}"),
+    _ => write_file("{folder}/a", "log on"),
+  )
+
+  if edit_made is none { return none }
+  contents = read_file("{folder}/a")
+  if run.exit_code != 0 {
+    expect run.exit_code == 1 and run.stdout == "" and contents == "log on"
+    return :file_left_alone
+  }
+
+  if contents == "log_file on" {
+    expect run.stdout == "{folder}/a:1: log -> log_file\n"
+      and read_file("{folder}/a.bak") == "log on"
+    return :migrated_too
+  }
+
+  expect run.stdout == "{folder}/a:1: ssl -> tls\n" and read_file("{folder}/a.bak") == "ssl on"
+  if contents == "log on" { return :made_afterward }
+  expect contents == "tls on"
+  :lost
+}
+
+test "an edit during a run is kept, unless it comes just before the rename" with scenarios {
+  with_tool(() => {
+    var outcomes = List<EditOutcome>()
+    while edit_before(outcomes.size + 1) is some(outcome) { outcomes.push(outcome) }
+
+    // The file is last compared once the new text is synced. A few lookups and the rename follow.
+    expect outcomes.count(outcome => outcome is :lost) == 5
+    outcomes.dedup()
+    expect outcomes == [:migrated_too, :file_left_alone, :lost, :made_afterward]
   })
 }
 

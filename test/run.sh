@@ -36,14 +36,17 @@ migrate-directives: skipped etc/pipe: it's not a regular file
 would rewrite 1 key in 1 file
 END
 
-# A file keeps its mode, and its backup is no easier to read.
+# A file keeps its mode, and its backup is no easier to read and has its modification time.
 chmod 600 etc/available/site
+touch -t 202001020304 etc/available/site long_ago
 expect_exit 0 --write table etc
 printf '# ssl\ntls on;\n' | diff - etc/enabled/site
 printf '# ssl\nssl on;\n' | diff - etc/available/site.bak
 printf 'ssl on;\n' | diff - outside/other
 test -L etc/enabled/site
 test "$(ls -l etc/available | grep -c '^-rw-------')" = 2
+test ! etc/available/site.bak -nt long_ago
+test ! etc/available/site.bak -ot long_ago
 
 # A link that's planted at a backup's name isn't written through.
 printf 'ssl on;\n' > etc/planted
