@@ -28,6 +28,9 @@ claim before backups.replace_file(top, _, _, _) {
   last cli.read<Options> returned options and options.write and top == options.tree.path()
 }
 
+// `io.lock` can create a file, so a dry run doesn't call it.
+claim before io.lock { last cli.read<Options> returned options and options.write }
+
 // No backup is overwritten, since only `replace_file` writes.
 claim before backups.replace_file(_, name, _, _) { not backups.is_backup_name(name) }
 
