@@ -196,6 +196,8 @@ pub proof fn second_run_changes_nothing(migrator: Migrator, text: [u8]) {
   claim migrator.migrate(once).rewrites.is_empty() and migrator.migrate(once).text == once
 
   plain.leaves_no_old_key(migrator.table, migrator.style, :start, text)
+
+  // With no old key left, the plain migration copies every byte.
   plain.keeps_up_to_date_text(migrator.table, migrator.style, :start, once)
 }
 

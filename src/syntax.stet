@@ -147,6 +147,8 @@ pub fn unclosed_line_number(style: CommentStyle, text: [u8]) -> Int? {
   var state = State.start, opened_at = 0
   for at, byte in text {
     invariant state == state_at(style, text, at)
+
+    // `opened_at` is the last place where the reader was outside strings and comments.
     invariant 0 <= opened_at <= at and not state_at(style, text, opened_at).is_protected
     invariant if state.is_protected {
       every inside in opened_at + 1..=at { state_at(style, text, inside).is_protected }

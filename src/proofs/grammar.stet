@@ -21,7 +21,6 @@ proof fn reads_string(style: CommentStyle, text: [u8], quote: u8, from: Int) {
   claim stays_inside(style, text, from, string_end(text, quote, from), true)
 
   if from == text.size or text[from] == quote { return }
-  prove state_at(style, text, from + 1).must_close
   spec next = if text[from] == '\\' { from + 2 } else { from + 1 }
   if next <= text.size { reads_string(style, text, quote, next) }
 }
@@ -44,8 +43,6 @@ proof fn reads_block(style: CommentStyle, text: [u8], from: Int) {
   claim stays_inside(style, text, from, block_end(text, from), true)
 
   if from == text.size { return }
-  prove state_at(style, text, from + 1)
-    == if text[from] == '*' { :block_star } else { :block_comment }
   if not (text[from] == '*' and has_at(text, from + 1, '/')) { reads_block(style, text, from + 1) }
 }
 
@@ -94,8 +91,6 @@ proof fn reads_plain(style: CommentStyle, text: [u8], from: Int) {
   claim is_at_boundary(style, text, end)
   claim every at in from..=end { not state_at(style, text, at).is_protected }
 
-  prove state_at(style, text, from + 1)
-    == syntax.next_state(style, state_at(style, text, from), text[from])
   if is_in_word(text[from]) { reads_word(style, text, from + 1) }
 }
 
@@ -107,8 +102,6 @@ proof fn reads_region(style: CommentStyle, text: [u8], region: Region) {
   claim stays_inside(style, text, region.contents, region.end, region.must_close)
 
   spec mark = text[region.start]
-  prove state_at(style, text, region.start + 1)
-    == syntax.next_state(style, state_at(style, text, region.start), mark)
   if mark is '"' | '\'' {
     reads_string(style, text, mark, region.contents)
   } else if region.must_close {
@@ -148,12 +141,6 @@ proof fn reads_text(style: CommentStyle, text: [u8], at: Int) {
   require 0 <= at <= text.size
   claim fits(style, text, at, region_at(style, text, at))
 
-  if body_start(text) > 0 {
-    prove state_at(style, text, 1) == :in_bom_1
-    prove state_at(style, text, 2) == :in_bom_2
-    prove state_at(style, text, 3) == :between_words
-  }
-
   if at >= body_start(text) { reads_from(style, text, body_start(text), at) }
 }
 
@@ -173,7 +160,6 @@ proof fn key_start_agrees(style: CommentStyle, text: [u8], at: Int) {
     == (region_at(style, text, at) is none and not is_joined_before(style, text, at))
 
   reader_agrees(style, text, at)
-  if at > 0 { reader_agrees(style, text, at - 1) }
   prove if at >= 1 {
     state_at(style, text, at)
       == syntax.next_state(style, state_at(style, text, at - 1), text[at - 1])

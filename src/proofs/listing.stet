@@ -59,8 +59,6 @@ proof fn lists_gap(
   require is_listed_up_to(table, style, text, from, rewrites, migrated), from <= to <= text.size
   require has_no_match(table, text, from, to)
   claim is_listed_up_to(table, style, text, to, rewrites, migrated + text[from..to])
-
-  lists_copy(table, style, text, from, to, rewrites, migrated)
 }
 
 proof fn lists_key(
@@ -77,6 +75,4 @@ proof fn lists_key(
   spec rename = table.renames[next.rename_index]
   spec end = next.start + rename.old_key.size
   claim is_listed_up_to(table, style, text, end, rewrites + [next], migrated + rename.new_key)
-
-  none_due_in_word(table, style, text, next.start, end)
 }
