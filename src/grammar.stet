@@ -7,8 +7,7 @@ import ./plain
 import ./syntax { CommentStyle, state_at }
 
 // A string or a comment. Its opening mark is `start..contents`. `end` is just past its closing
-// mark, and is none if the text ends first. Only a comment that runs to the end of a line may do
-// so.
+// mark, or none if the text ends first. That's a mistake in the file if `must_close` is true.
 pub spec data Region { start: Int, contents: Int, end: Int?, must_close: Bool }
 
 spec fn has_at(text: [u8], at: Int, byte: u8) -> Bool { 0 <= at < text.size and text[at] == byte }

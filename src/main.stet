@@ -272,6 +272,15 @@ fn main() -> u8 {
 
   claim run.calls.size <= 1
 
+  // The run gets the operator's options, and the summary gets that run's totals.
+  claim before run(given) {
+    last cli.read<Options> returned chosen and identical(given, chosen)
+  }
+
+  claim before Totals.summary(shown, write) {
+    last run(given) returned done and shown == done and write == given.write
+  }
+
   options = cli.read<Options>(program) catch e { return cli.report(e) }
   totals = run(options) catch e {
     warn(match e {
