@@ -13,9 +13,11 @@
 5. The backup of a rewritten file always exists before the original is replaced, and holds the bytes that were migrated.
 6. A table whose replacements form a chain or a cycle is refused.
 7. No backup is ever overwritten or migrated.
+8. The report lists each rewrite of each file that's migrated, once and in order, and nothing else.
+9. A file that ends inside a string or a block comment is never rewritten.
 
 ## Other rules that a user would notice
-- If a file ends inside a string or a block comment, and has an old key anywhere, it's left alone and counts as an error. The line that's named is where the last string opened, so the stray quote may be earlier.
+- If a file ends inside a string or a block comment, and has an old key standing by itself anywhere, it's left alone and counts as an error. The line that's named is where the last string opened, so the stray quote may be earlier.
 - A single quote that directly follows a word is an apostrophe, as in `O'Brien`, and a quote after a backslash opens no string. `#` starts a comment even in the middle of a word.
 - Here-documents and embedded languages, such as Lua blocks, are read as ordinary configuration.
 - A word that touches a `/` or follows a `\` is part of a path, and isn't rewritten. The exceptions are `</Section>` and a word beside a C comment.
