@@ -160,22 +160,11 @@ proof fn key_start_agrees(style: CommentStyle, text: [u8], at: Int) {
     == (region_at(style, text, at) is none and not is_joined_before(style, text, at))
 
   reader_agrees(style, text, at)
-  prove if at >= 1 {
-    state_at(style, text, at)
-      == syntax.next_state(style, state_at(style, text, at - 1), text[at - 1])
-  }
 
   prove if at >= 2 {
     state_at(style, text, at - 1)
       == syntax.next_state(style, state_at(style, text, at - 2), text[at - 2])
   }
-
-  prove if at >= 3 {
-    state_at(style, text, at - 2)
-      == syntax.next_state(style, state_at(style, text, at - 3), text[at - 3])
-  }
-
-  prove if at >= 4 { state_at(style, text, at - 3) != :start }
 }
 
 pub proof fn words_agree(style: CommentStyle, text: [u8], at: Int, key: [u8]) {
