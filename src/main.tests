@@ -247,6 +247,25 @@ test "a dry run reports an old key behind a mark that's never closed" with scena
   })
 }
 
+// Each of these has an even number of stray quotes, or none, so no string is left open at its end.
+test "a string or a comment is kept when the quotes could pair up another way" with scenarios {
+  with_tool(() => {
+    (line_number, text) = each(
+      (1, "$message = $name.'please use ssl here';\n"),
+      (2, "ssl on\nMESSAGE=$'use ssl here'\n"),
+      (3, "RewriteCond $query (<|>|'|%0A)\nssl on\n# don't turn ssl off\n"),
+      (2, "root = \"C:\\www\\\"\nbanner = \"use ssl here\"\nlogs = \"C:\\logs\\\"\n"),
+    )
+
+    write_file("web/a", text)
+    run = run_command(each("--write table web", "table web"))
+    expect read_file("web/a") == text
+    expect run.exit_code == 1 and run.stdout == ""
+    expect run.stderr.lines().first()
+      == "migrate-directives: web/a:{line_number}: not migrated, as an old key may be in a string or a comment"
+  })
+}
+
 test "--comments says which comments the files have" with scenarios {
   with_tool(() => {
     write_file("web/a", "// ssl\n; log\n# ssl\n")
