@@ -266,6 +266,52 @@ test "a string or a comment is kept when the quotes could pair up another way" w
   })
 }
 
+// What an operator might write on a line. Each `use ssl here` is in a string or a comment, whatever
+// the migrator's grammar makes of it.
+table Phrase    | text: Str                | is_clear: Bool {
+  key           | "ssl on"                 | true
+  double_quoted | `"use ssl here"`         | true
+  single_quoted | `'use ssl here'`         | true
+  with_quotes   | `"it's \" use ssl here"` | true
+  prefixed      | `r'use ssl here'`        | false
+  joined        | `$a.' use ssl here '`    | false
+  with_double   | `$'a " use ssl here'`    | false
+  apostrophe    | "O'Brien"                | false
+  pattern       | "(<|')"                  | false
+  inches        | `19"`                    | false
+  windows_path  | `"C:\www\"`              | false
+}
+
+table Remark | text: Str {
+  nothing    | ""
+  bare       | "# use ssl here"
+  apostrophe | "# don't use ssl here"
+  quoted     | `# "use ssl here"`
+}
+
+// Two unclear phrases on one line can make a well-formed string, so each line has at most one.
+data WrittenLine { before: List<Phrase>, any_phrase: Phrase, after: List<Phrase>, remark: Remark }
+
+fn WrittenLine.text(self) -> Text {
+  phrases = @before.filter(it => it.is_clear) + [@any_phrase] + @after.filter(it => it.is_clear)
+  "{phrases.map(it => it.text).join(" ")} {@remark.text}\n"
+}
+
+test "what was written as a string or a comment is never changed" (lines: [WrittenLine])
+    with scenarios {
+  with_tool(() => {
+    text = lines.map(line => line.text()).join("")
+    write_file("web/a", text)
+    run = run_command("--write table web")
+    migrated = read_file("web/a") else panic("the file is never removed")
+    expect migrated.count("use ssl here") == text.count("use ssl here")
+    if run.exit_code != 0 { expect run.exit_code == 1 and migrated == text }
+    if lines.all(line => line.any_phrase.is_clear) {
+      expect run.exit_code == 0 and migrated == text.replace("ssl on", "tls on")
+    }
+  })
+}
+
 test "--comments says which comments the files have" with scenarios {
   with_tool(() => {
     write_file("web/a", "// ssl\n; log\n# ssl\n")
