@@ -2,6 +2,7 @@
 
 ## Open questions about the spec
 - **Which configuration language?** The spec names none. Comments run from `#` to the end of the line, as in nginx and Apache, and `--comments` adds those of C or of INI files. Strings are in double or single quotes, and have backslash escapes.
+- **Should strings span lines?** They do, so two stray quotes, as in two Apache patterns with `(<|')`, read as one long string. An old key between them is passed over with no warning. A string or a comment that they turn inside out is caught only if the key's own line shows it. The alternatives are to end every string at its line, or to refuse each file that has an old key and a string of several lines.
 - **Is an old key rewritten where it's used as a value?** The spec exempts only strings and comments, so yes: a whole word is rewritten wherever it stands on its line. Part of a longer word or of a path isn't a key.
 - **What if a backup is already there?** It may be the only copy of an earlier version, so it's kept, and the new backup gets a number.
 
@@ -18,6 +19,7 @@
 
 ## Other rules that a user would notice
 - If a file ends inside a string or a block comment, and has an old key standing by itself anywhere, it's left alone and counts as an error. The line that's named is where the last string opened, so the stray quote may be earlier.
+- A file is also left alone, and counts as an error, if a key that would be rewritten is in doubt. That's when the key is between two quotes of a kind on its line, or after a comment's mark, and the line's quotes are unclear: one is an apostrophe or is escaped outside any string or comment, or a string runs on to another line or into a letter. So `O'Brien ssl O'Neil` is refused too. The first such line is named.
 - A single quote that directly follows a word is an apostrophe, as in `O'Brien`, and a quote after a backslash opens no string. `#` starts a comment even in the middle of a word.
 - Here-documents and embedded languages, such as Lua blocks, are read as ordinary configuration.
 - A word that touches a `/` or follows a `\` is part of a path, and isn't rewritten. The exceptions are `</Section>` and a word beside a C comment.

@@ -3,6 +3,7 @@ import cli
 import io
 import printf
 import ./backups
+import ./doubts
 import ./grammar
 import ./migration { Migrator, Rewrite }
 import ./renames
@@ -74,10 +75,12 @@ fn load_migrator(path: Path, style: CommentStyle) -> Migrator {
     else fail Refusal { message: "{path.display()}: the table is too large" }
 }
 
-// Whether the text ends inside a string or a block comment, and mentions an old key.
+// Whether the text ends inside a string or a block comment and mentions an old key, or has a
+// rewrite that's in doubt.
 spec fn is_untrusted(migrator: Migrator, text: [u8]) -> Bool {
-  grammar.unclosed_start(migrator.style, text) is not none
-    and migration.mentions_old_key(migrator.table, migrator.style, text)
+  (grammar.unclosed_start(migrator.style, text) is not none
+      and migration.mentions_old_key(migrator.table, migrator.style, text))
+    or doubts.first_line_number(migrator.style, text, migrator.migrate(text).rewrites) is not none
 }
 
 // Returns the file's rewrites, which have been saved if `write` is true.
@@ -110,9 +113,10 @@ fn migrate_file(migrator: Migrator, top: Path, entry: io.WalkEntry, write: Bool)
       }
   }
 
-  // A file that ends inside a string or a block comment is never replaced.
+  // A file that ends inside a string or a block comment is never replaced, nor is one in doubt.
   claim before backups.replace_file(_, _, original, _) {
     grammar.unclosed_start(migrator.style, original) is none
+      and not is_untrusted(migrator, original)
   }
 
   // A file is refused for no other reason.
@@ -150,6 +154,11 @@ fn migrate_file(migrator: Migrator, top: Path, entry: io.WalkEntry, write: Bool)
   }
 
   migrated = migrator.migrate(original)
+  if doubts.first_line_number(migrator.style, original, migrated.rewrites) is some(line_number) {
+    place = "{entry.path.display()}:{line_number}"
+    fail Refusal { message: "{place}: not migrated, as an old key may be in a string or a comment" }
+  }
+
   if write and not migrated.rewrites.is_empty() {
     backups.replace_file(top, entry.name, original, migrated.text)
   }
