@@ -64,3 +64,10 @@ if printf 'ssl on;\n' 2> err > "$name"; then  # Some file systems refuse such a 
   printf 'tls on;\n' | diff - "$name"
   printf 'ssl on;\n' | diff - "$name.bak"
 fi
+
+# A report that's saved in the tree isn't migrated, and has every rewrite.
+mkdir saved
+printf 'ssl on;\n' | tee saved/a > saved/z
+"$PROGRAM" --write table saved > saved/report 2> err
+printf 'saved/a:1: ssl -> tls\nsaved/z:1: ssl -> tls\n' | diff - saved/report
+test ! -e saved/report.bak
