@@ -26,6 +26,7 @@
 - Lines end at LF. Line endings, a UTF-8 byte-order mark and bytes that aren't UTF-8 are kept. A file with a NUL byte is binary, and that includes UTF-16.
 - Two old keys may have the same replacement. A key that maps to itself is a cycle. An empty table rewrites nothing.
 - Hidden files, such as .htaccess, are migrated. Any file whose name ends in `.bak` or `.bak.N` counts as a backup. The files in a folder with such a name are migrated.
+- The run's own output isn't migrated if it's saved in the tree by `>`, by `>>`, or by `tee` into a new file. An earlier run's report is an ordinary file, and so is one that `tee -a` adds to. A file that's empty when the tree is listed is left out.
 - A link's target is migrated only if it's in the tree under its own name. TREE itself may be a link.
 - A rewritten file keeps its mode and group, and under root its owner. Hard links to it keep the old text, unless they're in the tree too.
 - A backup has the original's modification time, belongs to whoever ran the command, and may have a narrower mode. So restore one by copying it over the file.

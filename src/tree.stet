@@ -16,10 +16,19 @@ fn base_name(name: Str) -> Str {
 // skipped. `failures` has the folders that couldn't be read.
 pub data Listing { entries: List<io.WalkEntry>, failures: List<io.Error> }
 
-// The table is left out, since migrating it would turn each of its lines into a cycle. So are
-// the temporary files that a killed run may have left.
+// What standard output and standard error lead to, where the system tells.
+fn output_stats() -> List<io.Stat> {
+  stdout = io.stat("/dev/stdout") catch io.Error { reason: :denied, .. } { none }
+  stderr = io.stat("/dev/stderr") catch io.Error { reason: :denied, .. } { none }
+  [stdout, stderr].filter_map(stat => stat)
+}
+
+// The table is left out, since migrating it would turn each of its lines into a cycle. So are the
+// run's own output, and the temporary files that a killed run may have left. An empty file has
+// nothing to migrate, and may be where `tee` is about to save that output.
 pub fn list(top: Path, table_path: Path) -> Listing {
   table_stat = io.stat(table_path) else fail io.error(table_path, :missing)
+  own_files = [table_stat] + output_stats()
   var failures = List<io.Error>()
   var entries = io.walk(
     top,
@@ -29,7 +38,8 @@ pub fn list(top: Path, table_path: Path) -> Listing {
 
   entries.retain(entry => {
     entry.stat.kind is not :folder
-      and not entry.stat.is_same_file(table_stat)
+      and not own_files.any(own => own.is_same_file(entry.stat))
+      and not (entry.stat.kind is :file and entry.stat.size == 0)
       and not is_version_control(entry.name)
       and not file_trees.is_unfinished(base_name(entry.name))
   })
