@@ -30,3 +30,15 @@ done
 
 "$PROGRAM" --write table etc > out 2> err
 echo 'rewrote 0 keys in 0 files' | diff - err
+
+# A disk image that's larger than memory is skipped like any binary file. It's sparse.
+mkdir images
+dd if=/dev/null of=images/disk.img bs=1048576 seek=200000 2> err
+cp small.old images/vm.conf
+"$PROGRAM" --write table images > out 2> err
+rm images/disk.img
+diff - err <<END
+migrate-directives: skipped images/disk.img: it's binary
+rewrote 100 keys in 1 file
+END
+cmp small.new images/vm.conf
