@@ -2,6 +2,7 @@
 import file_details
 import io
 import sim
+import system { Disk, FakeDisk, Fs }
 import server/scenarios {
   CommandResult, check_all_or_nothing, check_concurrent, read_file, run_command, write_file,
 }
@@ -148,6 +149,25 @@ test "--write leaves version control, and the table under any name, as they are"
     for name in kept { expect read_file(name) == "ssl tls\n" }
     expect io.read_text("web/same_table") == "ssl tls\n"
   })
+}
+
+test "a large file is binary wherever its NUL is, and is then never read whole"
+    with Fs, Disk, FileInfo, FileControl = FakeDisk.new() {
+  mebibyte = 1 << 20
+  size = each(2 * mebibyte, 2 * mebibyte + 5)
+  nul_at = each(none, 4, mebibyte - 1, mebibyte, size - 1)
+  var contents = concat(["ssl", " ".repeat(size - 3)])
+  if nul_at is some(at) { contents[at] = 0 }
+  Fs.files["web/a"] = contents
+  Fs.files["table"] = "ssl tls".bytes
+
+  [entry] = io.walk("web", _ => true) else panic("web has one file")
+  rewrites = migrate_file(load_migrator("table", :hash), "web", entry, false)
+  expect rewrites.size == if nul_at is none { 1 } else { 0 }
+  if nul_at is not none {
+    expect Fs.read.calls.all(call => not (call.result is :ok(bytes) and bytes.size > mebibyte))
+    expect Disk.read_at.calls.all(call => not (call.result is :ok(count) and count > mebibyte))
+  }
 }
 
 test "a file or a folder that can't be read doesn't stop the others" with scenarios {
