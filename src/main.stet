@@ -50,6 +50,7 @@ claim never uses Stdout except [print_rewrites, cli.read, cli.report]
 claim never uses print_rewrites except [run]
 
 const program = "migrate-directives"
+const piece_size = 1 << 20
 
 // Why a table or a file was refused, as a message for the operator.
 data Refusal { message: Text }
@@ -83,6 +84,29 @@ spec fn is_untrusted(migrator: Migrator, text: [u8]) -> Bool {
     or doubts.first_line_number(migrator.style, text, migrator.migrate(text).rewrites) is not none
 }
 
+// Looks through a file a piece at a time, since a disk image may not fit in memory.
+fn has_nul(path: Path, size: Int) -> Bool {
+  claim if succeeds and result {
+    io.open(path) returned _ and any io.File.read_exact returned some(piece) { piece.has(0) }
+  }
+
+  file = io.open(path)
+  for at in 0..size by piece_size {
+    // A file that has shrunk since it was listed is judged when it's read whole.
+    piece = file.read_exact(at, min(piece_size, size - at)) else return false
+    if piece.has(0) { return true }
+  }
+
+  false
+}
+
+// Returns none if the file is binary. `size` is what it had when it was listed.
+fn read_unless_binary(path: Path, size: Int) -> List<u8>? {
+  if size > piece_size and has_nul(path, size) { return none }
+  contents = io.read(path)
+  if contents.has(0) { none } else { contents }
+}
+
 // Returns the file's rewrites, which have been saved if `write` is true.
 fn migrate_file(migrator: Migrator, top: Path, entry: io.WalkEntry, write: Bool) -> List<Rewrite> {
   // Backups, binaries and things that aren't regular files have no rewrites. Any other file either
@@ -90,14 +114,15 @@ fn migrate_file(migrator: Migrator, top: Path, entry: io.WalkEntry, write: Bool)
   spec is_read = entry.stat.kind is :file and not backups.is_backup_name(entry.name)
   claim if succeeds and not is_read { result.is_empty() }
   claim if succeeds and is_read {
-    any io.read(from, _) returned contents {
-      top.inside(entry.name) == from
-        and if contents.has(0) {
-          result.is_empty()
-        } else {
-          not is_untrusted(migrator, contents) and result == migrator.migrate(contents).rewrites
-        }
-    }
+    any has_nul(from, _) returned true { top.inside(entry.name) == from and result.is_empty() }
+      or any io.read(from, _) returned contents {
+        top.inside(entry.name) == from
+          and if contents.has(0) {
+            result.is_empty()
+          } else {
+            not is_untrusted(migrator, contents) and result == migrator.migrate(contents).rewrites
+          }
+      }
   }
 
   claim if succeeds and write and not result.is_empty() { backups.replace_file returned _ }
@@ -140,8 +165,7 @@ fn migrate_file(migrator: Migrator, top: Path, entry: io.WalkEntry, write: Bool)
     return []
   }
 
-  original = io.read(tree.path_in(top, entry.name))
-  if original.has(0) {
+  original = read_unless_binary(tree.path_in(top, entry.name), entry.stat.size) else {
     warn("skipped {entry.path.display()}: it's binary")
     return []
   }
