@@ -112,6 +112,17 @@ test "a table that's missing or has a chain is refused" with scenarios {
   })
 }
 
+test "--write takes a tree under each spelling that a dry run takes" with scenarios {
+  with_tool(() => {
+    top = each("etc/.", "./etc/./.", "etc/", "etc//", "etc/./", "etc/sites/..", "etc/sites/../.")
+    dry_run = run_command("table {top}")
+    expect dry_run.stderr == "would rewrite 3 keys in 2 files\n"
+    expect run_command("--write table {top}")
+      == CommandResult { stdout: dry_run.stdout, stderr: "rewrote 3 keys in 2 files\n" }
+    expect read_file("etc/main.conf") == main_after
+  })
+}
+
 test "a tree that's missing or isn't a folder is refused" with scenarios {
   with_tool(() => {
     expect run_command("table missing") == refusal("missing: no such file or folder")
