@@ -29,8 +29,9 @@ claim before backups.replace_file(top, _, _, _) {
   last cli.read<Options> returned options and options.write and top == options.tree.path()
 }
 
-// `io.lock` can create a file, so a dry run doesn't call it.
-claim before io.lock { last cli.read<Options> returned options and options.write }
+// A dry run doesn't open the tree to edit it, and takes no lock.
+claim before io.Folder.open_to_edit { last cli.read<Options> returned options and options.write }
+claim before io.Folder.lock { last cli.read<Options> returned options and options.write }
 
 // No backup is overwritten, since only `replace_file` writes.
 claim before backups.replace_file(_, name, _, _) { not backups.is_backup_name(name) }
@@ -42,7 +43,14 @@ claim before Migrator.migrate(migrator, _) {
   }
 }
 
-claim never uses files except [files.read, io.lock, io.sync_parent, backups.replace_file]
+claim never uses files except [
+  files.read,
+  io.Folder.open_to_edit,
+  io.Folder.lock,
+  io.sync_parent,
+  backups.replace_file,
+]
+
 claim never uses backups.replace_file except [migrate_file]
 
 // Apart from --help, the report is all that goes to standard output.
@@ -265,8 +273,8 @@ fn run(options: Options) -> Totals {
   migrator = load_migrator(options.table_file.path(), options.comments)
   top = options.tree.path()
 
-  // Runs that write take turns. The slash makes the lock fail if the folder is missing.
-  _lock = if options.write { some(io.lock("{top}/")) } else { none }
+  // Runs that write take turns.
+  _lock = if options.write { some(io.Folder.open_to_edit(top).lock()) } else { none }
   listing = tree.list(top, options.table_file.path())
   var totals = Totals { failures: listing.failures.size }
   for failure in listing.failures { warn(failure.unquoted()) }

@@ -125,9 +125,9 @@ test "--write takes a tree under each spelling that a dry run takes" with scenar
 
 test "a tree that's missing or isn't a folder is refused" with scenarios {
   with_tool(() => {
-    expect run_command("table missing") == refusal("missing: no such file or folder")
-    expect run_command("--write table missing") == refusal("missing/: no such file or folder")
-    expect run_command("table etc/main.conf") == refusal("etc/main.conf: it isn't a folder")
+    command = each("table", "--write table")
+    expect run_command("{command} missing") == refusal("missing: no such file or folder")
+    expect run_command("{command} etc/main.conf") == refusal("etc/main.conf: it isn't a folder")
   })
 }
 
@@ -197,6 +197,15 @@ test "a file or a folder that can't be read doesn't stop the others" with scenar
 // The dry run shows whether the file is migrated. Its backup is compared once a rerun has finished.
 test "after a kill, a power cut or a failing disk, another run finishes the job" with scenarios {
   with_tool(() => check_all_or_nothing("--write table etc/sites", reads: ["table etc/sites"]))
+}
+
+test "--write needn't be able to write the top of the tree" with scenarios {
+  with_tool(() => {
+    write_file("web/sites/a", "ssl on")
+    file_details.chmod("web", 0o555)
+    expect run_command("--write table web").exit_code == 0
+    expect read_file("web/sites/a") == "tls on"
+  })
 }
 
 test "two runs that write act as if one ran after the other" with scenarios {
