@@ -352,6 +352,46 @@ test "what was written as a string or a comment is never changed" (lines: [Writt
   })
 }
 
+// In these samples, KEY marks each place where a key has to be rewritten.
+const nginx_sample = """
+  # This site's ssl settings
+  server \{
+    listen 443;
+    KEY on;  # "ssl" isn't needed behind a proxy
+    ssl_certificate /etc/ssl/site.pem;
+    include conf.d/*.conf;
+    add_header X-Note "it's \\"ssl\\" only";
+    location ~ ^/(a|b)$ \{ KEY off; return 200 'no
+      ssl here'; }
+  }
+  """
+
+const bind_sample = """
+  /* Don't turn ssl off.
+   * See "ssl" in the manual. */
+  options \{
+    directory "/var/cache/ssl";  // ssl's own folder
+    KEY yes;  # ssl
+  };
+  """
+
+const ini_sample = """
+  \u{feff}; Don't turn ssl off.\r
+  [client]\r
+  owner = O'Brien\r
+  KEY=true ; "ssl"\r
+  banner = 'ssl; only'\r
+  """
+
+test "a file for nginx, BIND or an INI reader is migrated" with scenarios {
+  with_tool(() => {
+    (style, sample) = each(("hash", nginx_sample), ("c", bind_sample), ("ini", ini_sample))
+    write_file("web/a", sample.replace("KEY", "ssl"))
+    expect run_command("--write --comments {style} table web").exit_code == 0
+    expect read_file("web/a") == sample.replace("KEY", "tls")
+  })
+}
+
 test "--comments says which comments the files have" with scenarios {
   with_tool(() => {
     write_file("web/a", "// ssl\n; log\n# ssl\n")
