@@ -1,10 +1,14 @@
 # Notes
 
 ## Open questions about the spec
-- **Which configuration language?** The spec names none. Comments run from `#` to the end of the line, as in nginx and Apache, and `--comments` adds those of C or of INI files. Strings are in double or single quotes, and have backslash escapes.
-- **Should strings span lines?** They do, so two stray quotes, as in two Apache patterns with `(<|')`, read as one long string. An old key between them is passed over with no warning. A string or a comment that they turn inside out is caught only if the key's own line shows it. The alternatives are to end every string at its line, or to refuse each file that has an old key and a string of several lines.
-- **Is an old key rewritten where it's used as a value?** The spec exempts only strings and comments, so yes: a whole word is rewritten wherever it stands on its line. Part of a longer word or of a path isn't a key.
-- **What if a backup is already there?** It may be the only copy of an earlier version, so it's kept, and the new backup gets a number.
+- **Which configuration language?** The spec names none. Comments run from `#` to the end of the line, as in nginx and Apache, and `--comments` adds those of C or of INI files. Strings are in double or single quotes, and have backslash escapes. So a key in a here-document, in an XML or a Lua comment, or between quotes inside a `"""` string is rewritten. Each would need a style of its own.
+- **Should strings span lines?** They do, so two stray quotes, as in two Apache patterns with `(<|')`, read as one long string. An old key between them is passed over with no warning. A key in a string or a comment that they turn inside out is caught only if its own line shows it, so one in the middle of a long string can still be rewritten. The alternatives are to end every string at its line, or to refuse each file that has an old key and a string of several lines.
+- **Is an old key rewritten where it's used as a value?** The spec exempts only strings and comments, so yes: a whole word is rewritten wherever it stands on its line. Part of a longer word or of a path isn't a key. So the `ssl` of `listen 443 ssl`, `ssl://host`, `ssl's` and `ssl\a.pem` is rewritten. The alternative is to rewrite only the first word of a directive.
+- **Are `${ssl}` and `<ssl/>` keys?** `${ssl}` is rewritten and `$ssl` isn't, which suits an INI file that refers to its own key, but breaks an nginx variable that's written both ways. `<ssl>` is rewritten, and `<ssl/>` is taken for a path.
+- **What if a backup is already there?** It may be the only copy of an earlier version, so it's kept, and the new backup gets the first free number. Once some have been deleted, the highest number may not be the newest.
+- **Where should backups go?** Beside the file, where `include sites/*` loads them too, and a web server may serve them. The alternative is a folder outside the tree.
+- **Should a file be replaced before its rewrites are printed?** It is, so that nothing is reported that didn't happen. If the output fails or the run is killed just then, that file's rewrites are never listed, and only its backup shows them.
+- **Is a skipped file an error?** No. A UTF-16 file, or a link to a file outside the tree, keeps its old keys with a note and exit code 0.
 
 ## Rules that must always hold
 1. No byte inside a quoted string or a comment is ever changed.
@@ -15,7 +19,7 @@
 6. A table whose replacements form a chain or a cycle is refused.
 7. No backup is ever overwritten or migrated.
 8. The report lists each rewrite of each file that's migrated, once and in order, and nothing else.
-9. A file that ends inside a string or a block comment is never rewritten.
+9. A file that ends inside a string or a block comment is never rewritten, nor is one with a key that's in doubt.
 
 ## Other rules that a user would notice
 - If a file ends inside a string or a block comment, and has an old key standing by itself anywhere, it's left alone and counts as an error. The line that's named is where the last string opened, so the stray quote may be earlier.
@@ -23,12 +27,12 @@
 - A single quote that directly follows a word is an apostrophe, as in `O'Brien`, and a quote after a backslash opens no string. `#` starts a comment even in the middle of a word.
 - Here-documents and embedded languages, such as Lua blocks, are read as ordinary configuration.
 - A word that touches a `/` or follows a `\` is part of a path, and isn't rewritten. The exceptions are `</Section>` and a word beside a C comment.
-- Lines end at LF. Line endings, a UTF-8 byte-order mark and bytes that aren't UTF-8 are kept. A file with a NUL byte is binary, and that includes UTF-16.
+- Lines end at LF. Line endings, a UTF-8 byte-order mark and bytes that aren't UTF-8 are kept. A file with a NUL byte is binary, and that includes UTF-16. Any other file has to fit in memory, or the run stops there.
 - Two old keys may have the same replacement. A key that maps to itself is a cycle. An empty table rewrites nothing.
 - Hidden files, such as .htaccess, are migrated. Any file whose name ends in `.bak` or `.bak.N` counts as a backup. The files in a folder with such a name are migrated.
 - The run's own output isn't migrated if it's saved in the tree by `>`, by `>>`, or by `tee` into a new file. An earlier run's report is an ordinary file, and so is one that `tee -a` adds to. A file that's empty when the tree is listed is left out.
 - A link's target is migrated only if it's in the tree under its own name. TREE itself may be a link.
-- A rewritten file keeps its mode and group, and under root its owner. Hard links to it keep the old text, unless they're in the tree too.
+- A rewritten file keeps its permissions and group, and under root its owner, but loses any setuid, setgid or sticky bit. Hard links to it keep the old text, unless they're in the tree too.
 - A backup has the original's modification time, belongs to whoever ran the command, and may have a narrower mode. So restore one by copying it over the file.
 - If the latest backup already equals the file, as after an interrupted run, no new one is made.
 - Each file is replaced whole or not at all, but an interrupted run may leave some files migrated and others not. Running it again finishes the job.
