@@ -306,6 +306,59 @@ test "a string or a comment is kept when the quotes could pair up another way" w
   })
 }
 
+const stray_singles = """
+  RewriteCond %\{QUERY_STRING} (<|') [NC]
+  ssl on
+  RewriteCond %\{HTTP_REFERER} (<|') [NC]
+
+  """
+
+const stray_doubles = """
+  RewriteCond %\{QUERY_STRING} (<|") [NC]
+  Msg "first
+  use ssl here
+  last"
+  RewriteCond %\{HTTP_REFERER} (<|") [NC]
+
+  """
+
+const long_banner = "ssl on;\nbanner \"we use\nssl here\n\";\nssl off;\n"
+const spans_lines = "not migrated, as a string spans lines; if it's meant to, use --long-strings"
+
+test "a file is left alone if an old key is on or after a line where a string runs on"
+    with scenarios {
+  with_tool(() => {
+    (line_number, text) = each(
+      (1, stray_singles),
+      (1, stray_doubles),
+      (2, long_banner),
+      (2, "port 1;\nssl \"first \\\nlast\";\nbanner \"one\ntwo\";\n"),
+    )
+
+    (command, verb) = each(("table t", "would rewrite"), ("--write table t", "rewrote"))
+    write_file("t/a.conf", text)
+    write_file("t/b.conf", "ssl on\n")
+    expect run_command(command) == CommandResult {
+      exit_code: 1,
+      stdout: "t/b.conf:1: ssl -> tls\n",
+      stderr: "migrate-directives: t/a.conf:{line_number}: {spans_lines}\n"
+        + "{verb} 1 key in 1 file, with 1 error\n",
+    }
+
+    expect read_file("t/a.conf") == text and not io.exists("t/a.conf.bak")
+  })
+}
+
+test "a long block comment, or a long string after the last old key, is no error" with scenarios {
+  with_tool(() => {
+    write_file("t/a.conf", "/* one\n   two */\nssl on;\nbanner \"first\nlast\";\nssl_key k;\n")
+    expect run_command("--comments c table t") == CommandResult {
+      stdout: "t/a.conf:3: ssl -> tls\n",
+      stderr: "would rewrite 1 key in 1 file\n",
+    }
+  })
+}
+
 // What an operator might write on a line. Each `use ssl here` is in a string or a comment, whatever
 // the migrator's grammar makes of it.
 table Phrase    | text: Str                | is_clear: Bool {
