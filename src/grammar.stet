@@ -12,6 +12,10 @@ pub spec data Region { start: Int, contents: Int, end: Int?, must_close: Bool }
 
 spec fn has_at(text: [u8], at: Int, byte: u8) -> Bool { 0 <= at < text.size and text[at] == byte }
 
+spec fn is_string(text: [u8], region: Region) -> Bool {
+  has_at(text, region.start, '"') or has_at(text, region.start, '\'')
+}
+
 spec fn is_in_word(byte: u8) -> Bool {
   'a' <= byte <= 'z'
     or 'A' <= byte <= 'Z'
@@ -156,6 +160,11 @@ pub spec fn unclosed_start(style: CommentStyle, text: [u8]) -> Int? {
   } else {
     none
   }
+}
+
+// Whether the line that ends at `at` has a string that runs on to the next.
+pub spec fn runs_on_at(style: CommentStyle, text: [u8], at: Int) -> Bool {
+  has_at(text, at, '\n') and region_at(style, text, at) is some(region) and is_string(text, region)
 }
 
 pub spec fn line_at(text: [u8], at: Int) -> Int { 1 + text[..at].count(byte => byte == '\n') }

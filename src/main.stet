@@ -84,12 +84,13 @@ fn load_migrator(path: Path, style: CommentStyle) -> Migrator {
     else fail Refusal { message: "{path.display()}: the table is too large" }
 }
 
-// Whether the text ends inside a string or a block comment and mentions an old key, or has a
-// rewrite that's in doubt.
+// Whether the text ends inside a string or a block comment and mentions an old key, has a rewrite
+// that's in doubt, or has an old key on or after the first line of a string that spans lines.
 spec fn is_untrusted(migrator: Migrator, text: [u8]) -> Bool {
   (grammar.unclosed_start(migrator.style, text) is not none
       and migration.mentions_old_key(migrator.table, migrator.style, text))
     or doubts.first_line_number(migrator.style, text, migrator.migrate(text).rewrites) is not none
+    or migration.has_key_after_long_string(migrator.table, migrator.style, text)
 }
 
 // Looks through a file a piece at a time, since a disk image may not fit in memory.

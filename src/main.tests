@@ -373,6 +373,8 @@ table Phrase    | text: Str                | is_clear: Bool {
   pattern       | "(<|')"                  | false
   inches        | `19"`                    | false
   windows_path  | `"C:\www\"`              | false
+  long_double   | "\"a\nuse ssl here\nb\"" | false
+  long_single   | "'a\\\nuse ssl here\nb'" | false
 }
 
 table Remark | text: Str {
@@ -390,8 +392,9 @@ fn WrittenLine.text(self) -> Text {
   "{phrases.map(it => it.text).join(" ")} {@remark.text}\n"
 }
 
-test "what was written as a string or a comment is never changed" (lines: [WrittenLine])
-    with scenarios {
+test "a file is left alone, or has just its keys rewritten, as its writer meant them" (
+  lines: [WrittenLine],
+) with scenarios {
   with_tool(() => {
     text = lines.map(line => line.text()).join("")
     write_file("web/a", text)
@@ -399,9 +402,8 @@ test "what was written as a string or a comment is never changed" (lines: [Writt
     migrated = read_file("web/a") else panic("the file is never removed")
     expect migrated.count("use ssl here") == text.count("use ssl here")
     if run.exit_code != 0 { expect run.exit_code == 1 and migrated == text }
-    if lines.all(line => line.any_phrase.is_clear) {
-      expect run.exit_code == 0 and migrated == text.replace("ssl on", "tls on")
-    }
+    if run.exit_code == 0 { expect migrated == text.replace("ssl on", "tls on") }
+    if lines.all(line => line.any_phrase.is_clear) { expect run.exit_code == 0 }
   })
 }
 

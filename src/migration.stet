@@ -205,6 +205,16 @@ pub spec fn mentions_old_key(table: Table, style: CommentStyle, text: [u8]) -> B
   is_mentioned_before(table, style, text, text.size)
 }
 
+// Whether an old key stands by itself on or after a line where a string runs on to the next.
+pub spec fn has_key_after_long_string(table: Table, style: CommentStyle, text: [u8]) -> Bool {
+  any line_end in 0..text.size {
+    grammar.runs_on_at(style, text, line_end) and any at in 0..text.size {
+      line_at(text, at) >= line_at(text, line_end)
+        and any rename in table.renames { grammar.stands_alone(style, text, at, rename.old_key) }
+    }
+  }
+}
+
 spec fn is_mentioned_before(table: Table, style: CommentStyle, text: [u8], end: Int) -> Bool {
   any at in 0..end {
     any rename in table.renames { grammar.stands_alone(style, text, at, rename.old_key) }
