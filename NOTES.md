@@ -2,7 +2,6 @@
 
 ## Open questions about the spec
 - **Which configuration language?** The spec names none. Comments run from `#` to the end of the line, as in nginx and Apache, and `--comments` adds those of C or of INI files. Strings are in double or single quotes, and have backslash escapes. So a key in a here-document, in an XML or a Lua comment, or between quotes inside a `"""` string is rewritten. Each would need a style of its own.
-- **Should strings span lines?** They do, so two stray quotes, as in two Apache patterns with `(<|')`, read as one long string. An old key between them is passed over with no warning. A key in a string or a comment that they turn inside out is caught only if its own line shows it, so one in the middle of a long string can still be rewritten. The alternatives are to end every string at its line, or to refuse each file that has an old key and a string of several lines.
 - **Is an old key rewritten where it's used as a value?** The spec exempts only strings and comments, so yes: a whole word is rewritten wherever it stands on its line. Part of a longer word or of a path isn't a key. So the `ssl` of `listen 443 ssl`, `ssl://host`, `ssl's` and `ssl\a.pem` is rewritten. The alternative is to rewrite only the first word of a directive.
 - **Are `${ssl}` and `<ssl/>` keys?** `${ssl}` is rewritten and `$ssl` isn't, which suits an INI file that refers to its own key, but breaks an nginx variable that's written both ways. `<ssl>` is rewritten, and `<ssl/>` is taken for a path.
 - **What if a backup is already there?** It may be the only copy of an earlier version, so it's kept, and the new backup gets the first free number. Once some have been deleted, the highest number may not be the newest.
@@ -20,10 +19,14 @@
 7. No backup is ever overwritten or migrated.
 8. The report lists each rewrite of each file that's migrated, once and in order, and nothing else.
 9. A file that ends inside a string or a block comment is never rewritten, nor is one with a key that's in doubt.
+10. Without `--long-strings`, a file is refused whenever an old key stands on or after a line where a string runs on to the next.
+11. A refused file is never written.
 
 ## Other rules that a user would notice
 - If a file ends inside a string or a block comment, and has an old key standing by itself anywhere, it's left alone and counts as an error. The line that's named is where the last string opened, so the stray quote may be earlier.
-- A file is also left alone, and counts as an error, if a key that would be rewritten is in doubt. That's when the key is between two quotes of a kind on its line, or after a comment's mark, and the line's quotes are unclear: one is an apostrophe or is escaped outside any string or comment, or a string runs on to another line or into a letter. So `O'Brien ssl O'Neil` is refused too. The first such line is named.
+- A file is also left alone, and counts as an error, if a key that would be rewritten is in doubt. That's when the key is between two quotes of a kind on its line, or after a comment's mark, and the line's quotes are unclear: one is an apostrophe or is escaped outside any string or comment, or a string runs on to another line or into a letter. So `O'Brien ssl O'Neil` is refused too. The first such line is named. Only the key's own line is looked at, so with `--long-strings`, a key in the middle of a long string that stray quotes turn inside out is rewritten.
+- A refused file is one error. A string that's never closed is reported first, then a key in doubt, and then a string that spans lines.
+- A key stands by itself unless it touches another character that a key may have, or a path or a letter that isn't ASCII follows it. So the `ssl` of `/etc/ssl` counts toward a refusal, though it's never rewritten.
 - A single quote that directly follows a word is an apostrophe, as in `O'Brien`, and a quote after a backslash opens no string. `#` starts a comment even in the middle of a word.
 - Here-documents and embedded languages, such as Lua blocks, are read as ordinary configuration.
 - A word that touches a `/` or follows a `\` is part of a path, and isn't rewritten. The exceptions are `</Section>` and a word beside a C comment.

@@ -1,13 +1,9 @@
 // Finds rewrites that would be inside a string or a comment if the quotes paired up another way.
 // The grammar can't tell `O'Brien` from `r'text'`, or two stray quotes from one long string.
 import ./migration { Rewrite }
-import ./syntax { CommentStyle, State, next_state }
+import ./syntax { CommentStyle, State, is_in_string, next_state }
 
 const quotes = "\"'"
-
-fn is_in_string(state: State) -> Bool {
-  state is :in_double | :double_escape | :in_single | :single_escape
-}
 
 // Whether the line, which is read from `from`, has a string that runs on to another line or into a
 // word, or a quote that's outside strings and comments.

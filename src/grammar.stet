@@ -176,7 +176,9 @@ pub proof fn reader_agrees(style: CommentStyle, text: [u8], at: Int) {
   spec state = state_at(style, text, at)
   claim match region_at(style, text, at) {
     none => not state.is_protected and not state.must_close
-    some(region) => state.is_protected and state.must_close == region.must_close
+    some(region) => state.is_protected
+      and state.must_close == region.must_close
+      and syntax.is_in_string(state) == is_string(text, region)
   }
 
   reads_text(style, text, at)

@@ -1,4 +1,4 @@
-// migrate-directives [--write] [--comments STYLE] TABLE TREE
+// migrate-directives [--write] [--comments STYLE] [--long-strings] TABLE TREE
 import cli
 import io
 import printf
@@ -15,6 +15,7 @@ import ./tree
 data Options {
   write: Bool,                     // rewrite the files, and keep a backup of each as FILE.bak
   comments: CommentStyle = :hash,  // besides #, c has // and /* */ comments, and ini has ;
+  long_strings: Bool,              // you've looked, and strings that span lines are meant
   table_file: cli.File,            // a file with an old key and its replacement on each line
   tree: cli.File,                  // the folder to migrate
 }
@@ -86,11 +87,13 @@ fn load_migrator(path: Path, style: CommentStyle) -> Migrator {
 
 // Whether the text ends inside a string or a block comment and mentions an old key, has a rewrite
 // that's in doubt, or has an old key on or after the first line of a string that spans lines.
-spec fn is_untrusted(migrator: Migrator, text: [u8]) -> Bool {
+// `long_strings` turns off the last of those alone.
+spec fn is_untrusted(migrator: Migrator, text: [u8], long_strings: Bool) -> Bool {
   (grammar.unclosed_start(migrator.style, text) is not none
-      and migration.mentions_old_key(migrator.table, migrator.style, text))
+      and migration.mentions_old_key(migrator.table, migrator.style, text, 1))
     or doubts.first_line_number(migrator.style, text, migrator.migrate(text).rewrites) is not none
-    or migration.has_key_after_long_string(migrator.table, migrator.style, text)
+    or (not long_strings
+      and migration.has_key_after_long_string(migrator.table, migrator.style, text))
 }
 
 // Looks through a file a piece at a time, since a disk image may not fit in memory.
@@ -117,7 +120,13 @@ fn read_unless_binary(path: Path, size: Int) -> List<u8>? {
 }
 
 // Returns the file's rewrites, which have been saved if `write` is true.
-fn migrate_file(migrator: Migrator, top: Path, entry: io.WalkEntry, write: Bool) -> List<Rewrite> {
+fn migrate_file(
+  migrator: Migrator,
+  top: Path,
+  entry: io.WalkEntry,
+  write: Bool,
+  long_strings: Bool,
+) -> List<Rewrite> {
   // Backups, binaries and things that aren't regular files have no rewrites. Any other file either
   // fails or has all of those that `migrate` finds, with or without --write.
   spec is_read = entry.stat.kind is :file and not backups.is_backup_name(entry.name)
@@ -129,7 +138,8 @@ fn migrate_file(migrator: Migrator, top: Path, entry: io.WalkEntry, write: Bool)
           and if contents.has(0) {
             result.is_empty()
           } else {
-            not is_untrusted(migrator, contents) and result == migrator.migrate(contents).rewrites
+            not is_untrusted(migrator, contents, long_strings)
+              and result == migrator.migrate(contents).rewrites
           }
       }
   }
@@ -147,16 +157,16 @@ fn migrate_file(migrator: Migrator, top: Path, entry: io.WalkEntry, write: Bool)
       }
   }
 
-  // A file that ends inside a string or a block comment is never replaced, nor is one in doubt.
+  // No untrusted file is replaced, nor is any that ends inside a string or a block comment.
   claim before backups.replace_file(_, _, original, _) {
     grammar.unclosed_start(migrator.style, original) is none
-      and not is_untrusted(migrator, original)
+      and not is_untrusted(migrator, original, long_strings)
   }
 
   // A file is refused for no other reason.
   claim if fails Refusal(_) {
     any io.read(from, _) returned contents {
-      top.inside(entry.name) == from and is_untrusted(migrator, contents)
+      top.inside(entry.name) == from and is_untrusted(migrator, contents, long_strings)
     }
   }
 
@@ -179,9 +189,10 @@ fn migrate_file(migrator: Migrator, top: Path, entry: io.WalkEntry, write: Bool)
     return []
   }
 
+  survey = syntax.survey(migrator.style, original)
+
   // A stray quote turns the strings after it inside out, so no rewrite could be trusted.
-  if syntax.unclosed_line_number(migrator.style, original) is some(line_number)
-      and migrator.is_mentioned_in(original) {
+  if survey.unclosed_line_number is some(line_number) and migrator.is_mentioned_in(original) {
     place = "{entry.path.display()}:{line_number}"
     fail Refusal { message: "{place}: not migrated, as a string or a comment is never closed" }
   }
@@ -190,6 +201,15 @@ fn migrate_file(migrator: Migrator, top: Path, entry: io.WalkEntry, write: Bool)
   if doubts.first_line_number(migrator.style, original, migrated.rewrites) is some(line_number) {
     place = "{entry.path.display()}:{line_number}"
     fail Refusal { message: "{place}: not migrated, as an old key may be in a string or a comment" }
+  }
+
+  // Two stray quotes read as one long string, and the text can't tell that from a real one.
+  if not long_strings
+      and survey.long_string_line_number is some(line_number)
+      and migrator.is_mentioned_in(original, from_line: line_number) {
+    place = "{entry.path.display()}:{line_number}"
+    advice = "if it's meant to, use --long-strings"
+    fail Refusal { message: "{place}: not migrated, as a string spans lines; {advice}" }
   }
 
   if write and not migrated.rewrites.is_empty() {
@@ -237,9 +257,10 @@ spec fn files_with_rewrites() -> Int {
 // A file or folder that fails doesn't stop the others from being migrated.
 fn run(options: Options) -> Totals {
   // Each entry in the listing of TREE gets one turn, in order.
-  claim before migrate_file(_, folder, entry, write) {
+  claim before migrate_file(_, folder, entry, write, long_strings) {
     folder == options.tree.path()
       and write == options.write
+      and long_strings == options.long_strings
       and last tree.list(folder, _) returned listing
       and listing.entries.get(migrate_file.calls.size) == entry
   }
@@ -250,7 +271,7 @@ fn run(options: Options) -> Totals {
 
   // What's printed is the list of the file that has just had its turn, under that file's name.
   claim before print_rewrites(table, path, printed) {
-    last migrate_file(used, folder, entry, _) returned found
+    last migrate_file(used, folder, entry, _, _) returned found
       and table == used.table
       and folder.inside(entry.name) == path
       and printed == found
@@ -281,7 +302,7 @@ fn run(options: Options) -> Totals {
   for failure in listing.failures { warn(failure.unquoted()) }
 
   for entry in listing.entries {
-    rewrites = migrate_file(migrator, top, entry, options.write) catch e {
+    rewrites = migrate_file(migrator, top, entry, options.write, options.long_strings) catch e {
       warn(match e {
         io.Error(failure) => failure.unquoted()
         Refusal(refusal) => refusal.message

@@ -173,7 +173,7 @@ test "a large file is binary wherever its NUL is, and is then never read whole"
   Fs.files["table"] = "ssl tls".bytes
 
   [entry] = io.walk("web", _ => true) else panic("web has one file")
-  rewrites = migrate_file(load_migrator("table", :hash), "web", entry, false)
+  rewrites = migrate_file(load_migrator("table", :hash), "web", entry, false, false)
   expect rewrites.size == if nul_at is none { 1 } else { 0 }
   if nul_at is not none {
     expect Fs.read.calls.all(call => not (call.result is :ok(bytes) and bytes.size > mebibyte))
@@ -359,6 +359,36 @@ test "a long block comment, or a long string after the last old key, is no error
   })
 }
 
+test "--long-strings trusts a string that spans lines" with scenarios {
+  with_tool(() => {
+    write_file("t/a.conf", long_banner)
+    expect run_command("--write --long-strings table t") == CommandResult {
+      stdout: "t/a.conf:1: ssl -> tls\nt/a.conf:5: ssl -> tls\n",
+      stderr: "rewrote 2 keys in 1 file\n",
+    }
+
+    expect read_file("t/a.conf") == "tls on;\nbanner \"we use\nssl here\n\";\ntls off;\n"
+  })
+}
+
+test "the other refusals come before that of a long string, and --long-strings keeps them"
+    with scenarios {
+  with_tool(() => {
+    (line_number, reason, text) = each(
+      (3, "an old key may be in a string or a comment", "banner \"one\ntwo\";\nx = b'a ssl b'\n"),
+      (2, "a string or a comment is never closed", "ssl on;\nbanner \"one\ntwo;\n"),
+      (3, "a string or a comment is never closed", "'one\ntwo' ssl on;\nbanner \"three;\n"),
+    )
+
+    write_file("t/a.conf", text)
+    expect run_command(each("table t", "--long-strings table t")) == CommandResult {
+      exit_code: 1,
+      stderr: "migrate-directives: t/a.conf:{line_number}: not migrated, as {reason}\n"
+        + "would rewrite 0 keys in 0 files, with 1 error\n",
+    }
+  })
+}
+
 // What an operator might write on a line. Each `use ssl here` is in a string or a comment, whatever
 // the migrator's grammar makes of it.
 table Phrase    | text: Str                | is_clear: Bool {
@@ -440,9 +470,14 @@ const ini_sample = """
 
 test "a file for nginx, BIND or an INI reader is migrated" with scenarios {
   with_tool(() => {
-    (style, sample) = each(("hash", nginx_sample), ("c", bind_sample), ("ini", ini_sample))
+    (options, sample) = each(
+      ("--comments hash --long-strings", nginx_sample),
+      ("--comments c", bind_sample),
+      ("--comments ini", ini_sample),
+    )
+
     write_file("web/a", sample.replace("KEY", "ssl"))
-    expect run_command("--write --comments {style} table web").exit_code == 0
+    expect run_command("--write {options} table web").exit_code == 0
     expect read_file("web/a") == sample.replace("KEY", "tls")
   })
 }

@@ -112,7 +112,7 @@ pub fn Migrator.migrate(self, text: [u8]) -> Migration {
   claim result.text == with_rewrites(@table, text, result.rewrites)
 
   // A text that doesn't mention an old key has no rewrites, however its quotes pair up.
-  claim result.rewrites.is_empty() or mentions_old_key(@table, @style, text) by {
+  claim result.rewrites.is_empty() or mentions_old_key(@table, @style, text, 1) by {
     if result.rewrites.first() is some(first) {
       due_key_stands_alone(@table, @style, text, first.start)
     }
@@ -201,37 +201,54 @@ pub proof fn second_run_changes_nothing(migrator: Migrator, text: [u8]) {
   plain.keeps_up_to_date_text(migrator.table, migrator.style, :start, once)
 }
 
-pub spec fn mentions_old_key(table: Table, style: CommentStyle, text: [u8]) -> Bool {
-  is_mentioned_before(table, style, text, text.size)
+// Whether an old key stands by itself on `from_line` or later.
+pub spec fn mentions_old_key(
+  table: Table,
+  style: CommentStyle,
+  text: [u8],
+  from_line: Int,
+) -> Bool {
+  is_mentioned_before(table, style, text, from_line, text.size)
+}
+
+spec fn is_mentioned_before(
+  table: Table,
+  style: CommentStyle,
+  text: [u8],
+  from_line: Int,
+  end: Int,
+) -> Bool {
+  any at in 0..min(end, text.size) {
+    line_at(text, at) >= from_line
+      and any rename in table.renames { grammar.stands_alone(style, text, at, rename.old_key) }
+  }
 }
 
 // Whether an old key stands by itself on or after a line where a string runs on to the next.
 pub spec fn has_key_after_long_string(table: Table, style: CommentStyle, text: [u8]) -> Bool {
-  any line_end in 0..text.size {
-    grammar.runs_on_at(style, text, line_end) and any at in 0..text.size {
-      line_at(text, at) >= line_at(text, line_end)
-        and any rename in table.renames { grammar.stands_alone(style, text, at, rename.old_key) }
-    }
+  any at in 0..text.size {
+    grammar.runs_on_at(style, text, at) and mentions_old_key(table, style, text, line_at(text, at))
   }
 }
 
-spec fn is_mentioned_before(table: Table, style: CommentStyle, text: [u8], end: Int) -> Bool {
-  any at in 0..end {
-    any rename in table.renames { grammar.stands_alone(style, text, at, rename.old_key) }
-  }
-}
+// Returns whether an old key stands by itself on `from_line` or later, even in a string or a
+// comment.
+pub fn Migrator.is_mentioned_in(self, text: [u8], from_line: Int = 1) -> Bool {
+  claim result == mentions_old_key(@table, @style, text, from_line)
 
-// Returns whether an old key stands by itself anywhere, even in a string or a comment.
-pub fn Migrator.is_mentioned_in(self, text: [u8]) -> Bool {
-  claim result == mentions_old_key(@table, @style, text)
-
-  var at = 0
+  var at = 0, line_number = 1
   while @next_match(text, at) is some(found) {
-    invariant 0 <= at <= text.size and not is_mentioned_before(@table, @style, text, at)
+    invariant 0 <= at <= text.size and line_number == line_at(text, at)
+    invariant not is_mentioned_before(@table, @style, text, from_line, at)
 
-    proof only_longest_stands_alone(@table, @style, text, at, found)
+    proof only_longest_stands_alone(@table, @style, text, from_line, at, found)
+    line_number += text[at..found.start].count(byte => byte == '\n')
+    prove text[found.start..found.end] == @table.renames[found.index].old_key
+    prove @table.renames[found.index].old_key.count(byte => byte == '\n') == 0
+    prove line_number == line_at(text, found.end)
     follows_word = text.get(found.start - 1) is some(byte) and syntax.is_key_byte(byte)
-    if not follows_word and syntax.key_may_end(@style, text[found.end..]) { return true }
+    stands_alone = not follows_word and syntax.key_may_end(@style, text[found.end..])
+    if stands_alone and line_number >= from_line { return true }
     at = found.end
   }
 

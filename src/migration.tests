@@ -50,6 +50,13 @@ test "a key is mentioned wherever it stands by itself" {
   expect not migrator.is_mentioned_in(each("", "openssl", `"logs`))
 }
 
+test "a mention counts from the start of the given line" {
+  migrator = migrator_for(sample_table)
+  text = "key openssl\n\nssl # a\nssl_keys\n"
+  expect migrator.is_mentioned_in(text, from_line: each(1..=3))
+  expect not migrator.is_mentioned_in(text, from_line: each(4..=6))
+}
+
 // A file is built from these pieces, so the right answer is known without reading it back. Each
 // piece has a separator after it.
 table Piece          | before: Str        | after: Str         | rewrites: Int {

@@ -38,6 +38,10 @@ pub table State | key_may_start: Bool | is_protected: Bool | must_close: Bool {
   block_star    | false               | true               | true
 }
 
+pub fn is_in_string(state: State) -> Bool {
+  state is :in_double | :double_escape | :in_single | :single_escape
+}
+
 // Returns the state after one more byte.
 pub table next_state(style: CommentStyle, state: State, byte: u8) -> State {
   _    | :in_double                    | '"'         => :between_words
@@ -137,14 +141,29 @@ pub fn key_may_end(style: CommentStyle, rest: [u8]) -> Bool {
   }
 }
 
-// If the text ends inside a string or a block comment, returns the line on which that began.
-pub fn unclosed_line_number(style: CommentStyle, text: [u8]) -> Int? {
+// The lines that may have a stray quote: where a string or a block comment opens that's never
+// closed, and where the first string opens that runs on to the next line.
+pub data Survey { unclosed_line_number: Int?, long_string_line_number: Int? }
+
+pub fn survey(style: CommentStyle, text: [u8]) -> Survey {
   claim match grammar.unclosed_start(style, text) {
-    some(start) => result == grammar.line_at(text, start)
-    none => result is none
+    some(start) => result.unclosed_line_number == grammar.line_at(text, start)
+    none => result.unclosed_line_number is none
   }
 
-  var state = State.start, opened_at = 0
+  claim every at in 0..text.size {
+    if grammar.runs_on_at(style, text, at) {
+      result.long_string_line_number is some(first) and first <= grammar.line_at(text, at)
+    }
+  }
+
+  claim if result.long_string_line_number is some(first) {
+    any at in 0..text.size {
+      grammar.runs_on_at(style, text, at) and grammar.line_at(text, at) == first
+    }
+  }
+
+  var state = State.start, opened_at = 0, runs_on_at: Int? = none
   for at, byte in text {
     invariant state == state_at(style, text, at)
 
@@ -154,10 +173,26 @@ pub fn unclosed_line_number(style: CommentStyle, text: [u8]) -> Int? {
       every inside in opened_at + 1..=at { state_at(style, text, inside).is_protected }
     }
 
+    // `runs_on_at` is the first LF inside a string.
+    invariant if runs_on_at is some(first) {
+      0 <= first < at and grammar.runs_on_at(style, text, first)
+    }
+
+    invariant every earlier in 0..(runs_on_at else at) {
+      not grammar.runs_on_at(style, text, earlier)
+    }
+
+    proof grammar.reader_agrees(style, text, at)
     if not state.is_protected { opened_at = at }
+    if byte == '\n' and is_in_string(state) and runs_on_at is none { runs_on_at = at }
     state = next_state(style, state, byte)
   }
 
   proof grammar.unclosed_agrees(style, text, opened_at)
-  if state.must_close { 1 + text[..opened_at].count(byte => byte == '\n') } else { none }
+  Survey {
+    unclosed_line_number: if state.must_close { line_number_at(text, opened_at) } else { none },
+    long_string_line_number: runs_on_at.map(at => line_number_at(text, at)),
+  }
 }
+
+fn line_number_at(text: [u8], at: Int) -> Int { 1 + text[..at].count(byte => byte == '\n') }

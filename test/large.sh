@@ -31,6 +31,15 @@ done
 "$PROGRAM" --write table etc > out 2> err
 echo 'rewrote 0 keys in 0 files' | diff - err
 
+# A long string is found, and its line counted, at the very end of a large file.
+mkdir long
+{ cat etc/large.bak; printf 'old_1 "a\nb";\n'; } > long/conf
+code=0
+"$PROGRAM" --write table long > out 2> err || code=$?
+test "$code" = 1
+test ! -s out
+grep -qF 'long/conf:1000001: not migrated, as a string spans lines' err
+
 # A disk image that's larger than memory is skipped like any binary file. It's sparse.
 mkdir images
 dd if=/dev/null of=images/disk.img bs=1048576 seek=200000 2> err

@@ -8,9 +8,13 @@ spec fn stays_inside(
   from: Int,
   end: Int?,
   must_close: Bool,
+  is_quoted: Bool,
 ) -> Bool {
   (every at in from..(end else text.size + 1) {
-    state_at(style, text, at).is_protected and state_at(style, text, at).must_close == must_close
+    state = state_at(style, text, at)
+    state.is_protected
+      and state.must_close == must_close
+      and syntax.is_in_string(state) == is_quoted
   }) and if end is some(after) { state_at(style, text, after) == :between_words }
 }
 
@@ -18,7 +22,7 @@ proof fn reads_string(style: CommentStyle, text: [u8], quote: u8, from: Int) {
   require 0 <= from <= text.size, quote is '"' | '\''
   require state_at(style, text, from) == if quote == '"' { :in_double } else { :in_single }
   decreases text.size - from
-  claim stays_inside(style, text, from, string_end(text, quote, from), true)
+  claim stays_inside(style, text, from, string_end(text, quote, from), true, true)
 
   if from == text.size or text[from] == quote { return }
   spec next = if text[from] == '\\' { from + 2 } else { from + 1 }
@@ -28,7 +32,7 @@ proof fn reads_string(style: CommentStyle, text: [u8], quote: u8, from: Int) {
 proof fn reads_line(style: CommentStyle, text: [u8], from: Int) {
   require 0 <= from <= text.size, state_at(style, text, from) == :line_comment
   decreases text.size - from
-  claim stays_inside(style, text, from, line_end(text, from), false)
+  claim stays_inside(style, text, from, line_end(text, from), false, false)
 
   if from < text.size and text[from] != '\n' { reads_line(style, text, from + 1) }
 }
@@ -40,7 +44,7 @@ proof fn reads_block(style: CommentStyle, text: [u8], from: Int) {
   require state == :block_comment or (state == :block_star and not has_at(text, from, '/'))
   decreases text.size - from
 
-  claim stays_inside(style, text, from, block_end(text, from), true)
+  claim stays_inside(style, text, from, block_end(text, from), true, false)
 
   if from == text.size { return }
   if not (text[from] == '*' and has_at(text, from + 1, '/')) { reads_block(style, text, from + 1) }
@@ -99,7 +103,14 @@ proof fn reads_region(style: CommentStyle, text: [u8], region: Region) {
     region_from(style, text, region.start) == region
   claim every at in region.start..region.contents { not state_at(style, text, at).is_protected }
 
-  claim stays_inside(style, text, region.contents, region.end, region.must_close)
+  claim stays_inside(
+    style,
+    text,
+    region.contents,
+    region.end,
+    region.must_close,
+    is_string(text, region),
+  )
 
   spec mark = text[region.start]
   if mark is '"' | '\'' {
@@ -116,6 +127,7 @@ spec fn fits(style: CommentStyle, text: [u8], at: Int, found: Region?) -> Bool {
   state = state_at(style, text, at)
   region = found else return not state.is_protected
   state.must_close == region.must_close
+    and syntax.is_in_string(state) == is_string(text, region)
     and 0 <= region.start < region.contents <= at <= text.size
     and line_at(text, region.start) == line_at(text, region.contents - 1)
     and not state_at(style, text, region.contents - 1).is_protected

@@ -89,13 +89,16 @@ proof fn only_longest_stands_alone(
   table: Table,
   style: CommentStyle,
   text: [u8],
+  from_line: Int,
   from: Int,
   found: multi_search.Match,
 ) {
   require 0 <= from <= found.start, has_no_match(table, text, from, found.start)
-  require is_longest_match(table, text, found), not is_mentioned_before(table, style, text, from)
-  claim is_mentioned_before(table, style, text, found.end)
-    == grammar.stands_alone(style, text, found.start, table.renames[found.index].old_key)
+  require is_longest_match(table, text, found),
+    not is_mentioned_before(table, style, text, from_line, from)
+  claim is_mentioned_before(table, style, text, from_line, found.end)
+    == (line_at(text, found.start) >= from_line
+      and grammar.stands_alone(style, text, found.start, table.renames[found.index].old_key))
 }
 
 proof fn due_key_stands_alone(table: Table, style: CommentStyle, text: [u8], at: Int) {
