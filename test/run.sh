@@ -71,3 +71,18 @@ printf 'ssl on;\n' | tee saved/a > saved/z
 "$PROGRAM" --write table saved > saved/report 2> err
 printf 'saved/a:1: ssl -> tls\nsaved/z:1: ssl -> tls\n' | diff - saved/report
 test ! -e saved/report.bak
+
+# A file that's replaced is named even if its list is lost, and the run stops there.
+if [ -w /dev/full ]; then
+  mkdir full
+  printf 'ssl on\n' | tee full/a > full/b
+  code=0
+  "$PROGRAM" --write table full > /dev/full 2> err || code=$?
+  test "$code" = 2
+  diff - err <<END
+migrate-directives: full/a: rewritten, but its rewrites couldn't all be listed
+migrate-directives: standard output: the disk is full
+END
+  printf 'tls on\n' | diff - full/a
+  printf 'ssl on\n' | diff - full/b
+fi
