@@ -283,6 +283,15 @@ fn run(options: Options) -> Totals {
     print_rewrites.calls.size == files_with_rewrites() and print_rewrites never failed
   }
 
+  // Each file that's replaced is then listed or named in a message, however the run ends. Only a
+  // closed pipe is let off, as that ends the program with 141.
+  claim after backups.replace_file(folder, name, _, _) returned _ {
+    folder.inside(name) is some(path)
+      and (any print_rewrites(_, listed, _) returned _ { listed == path }
+        or any warn(message) returned _ { message.starts_with(path.display()) }
+        or print_rewrites failed io.Error { reason: :closed, .. })
+  }
+
   // The totals count what was printed, and every file or folder that failed.
   claim if succeeds {
     result.files == files_with_rewrites()

@@ -2,7 +2,8 @@
 import file_details
 import io
 import sim
-import system { Disk, FakeDisk, Fs }
+import system { Disk, FakeDisk, FakeEnv, Fs, FsError, Stdout }
+import unix { Stderr }
 import server/scenarios {
   CommandResult, check_all_or_nothing, check_concurrent, read_file, run_command, write_file,
 }
@@ -213,6 +214,87 @@ test "two runs that write act as if one ran after the other" with scenarios {
     write_file("other", "tls secure\nport listen\n")
     check_concurrent("--write table etc", each("--write table etc", "--write other etc"))
   })
+}
+
+// Standard output that takes `room` bytes, and then fails with `reason`.
+shared type FailingStdout { room: Int, reason: FsError, written: List<u8> = [] }
+
+FailingStdout is Stdout {
+  fn write(edit self, data: [u8]) { @written.extend(data) }
+
+  fn flush(edit self) -> Stdout.flush {
+    if @written.size > @room { :failed(@reason) } else { :done }
+  }
+
+  fn write_unbuffered(edit self, data: [u8], _more_ms: Int) -> Stdout.write_unbuffered {
+    @written.extend(data)
+    if @written.size > @room { :failed(@reason) } else { :done }
+  }
+}
+
+shared type SavedStderr { written: List<u8> = [] }
+
+SavedStderr is Stderr {
+  fn write(edit self, bytes: [u8]) -> Stderr.write {
+    @written.extend(bytes)
+    :done
+  }
+}
+
+const file_names: List<Text> = ["a", "b", "c"]
+const list_size = "t/a:1: ssl -> tls\nt/a:2: ssl -> tls\n".size
+
+fn disk_with_tree() -> FakeDisk {
+  var disk = FakeDisk.new()
+  disk.files["table"] = "ssl tls".bytes
+  for name in file_names { disk.files["t/{name}"] = "ssl on\nssl off\n".bytes }
+  disk
+}
+
+// Runs main outside a scene, since a scene's standard output can't be made to fail.
+fn run_with_output(arguments: Str, room: Int, reason: FsError) -> CommandResult {
+  var stdout = FailingStdout { room, reason }, stderr = SavedStderr {}
+  env = FakeEnv { arguments: arguments.words().map(word => "{word}"), trusts_arguments: true }
+  code = with Env = env, Stdout = edit stdout, Stderr = edit stderr { main() }
+  CommandResult {
+    exit_code: code,
+    stdout: stdout.written.first_items(room).utf8_lossy(),
+    stderr: stderr.written.utf8_lossy(),
+  }
+}
+
+fn changed_files() -> List<Text> {
+  file_names.filter(name => io.read_text("t/{name}") != "ssl on\nssl off\n")
+}
+
+fn unlisted_note(name: Str) -> Text {
+  "migrate-directives: t/{name}: rewritten, but its rewrites couldn't all be listed"
+}
+
+// Each file that has changed has its whole list or a note, and no other file has a note.
+fn expect_changes_are_told(run: CommandResult) {
+  for name in file_names {
+    is_listed = run.stdout.contains("t/{name}:1: ssl -> tls\nt/{name}:2: ssl -> tls\n")
+    expect run.stderr.lines().has(unlisted_note(name))
+      == (changed_files().has(name) and not is_listed)
+  }
+}
+
+test "wherever standard output fails, the run stops and names each file that it replaced"
+    with Fs, Disk, FileInfo, FileControl = disk_with_tree() {
+  room = each(0..3 * list_size)
+  run = run_with_output("--write table t", room, each(:full, :other))
+  expect run.exit_code == 2
+  expect changed_files() == file_names[..=room / list_size]
+  expect_changes_are_told(run)
+}
+
+test "a dry run, or one whose pipe is closed, says only that its output failed"
+    with Fs, Disk, FileInfo, FileControl = disk_with_tree() {
+  expect run_with_output("table t", 0, :full).stderr
+    == "migrate-directives: standard output: the disk is full\n"
+  expect run_with_output("--write table t", 0, :closed).stderr
+    == "migrate-directives: standard output: it's closed\n"
 }
 
 type EditOutcome = migrated_too | file_left_alone | lost | made_afterward
