@@ -6,7 +6,6 @@
 - **Are `${ssl}` and `<ssl/>` keys?** `${ssl}` is rewritten and `$ssl` isn't, which suits an INI file that refers to its own key, but breaks an nginx variable that's written both ways. `<ssl>` is rewritten, and `<ssl/>` is taken for a path.
 - **What if a backup is already there?** It may be the only copy of an earlier version, so it's kept, and the new backup gets the first free number. Once some have been deleted, the highest number may not be the newest.
 - **Where should backups go?** Beside the file, where `include sites/*` loads them too, and a web server may serve them. The alternative is a folder outside the tree.
-- **Should a file be replaced before its rewrites are printed?** It is, so that nothing is reported that didn't happen. If the output fails or the run is killed just then, that file's rewrites are never listed, and only its backup shows them.
 - **Is a skipped file an error?** No. A UTF-16 file, or a link to a file outside the tree, keeps its old keys with a note and exit code 0.
 
 ## Rules that must always hold
@@ -21,6 +20,7 @@
 9. A file that ends inside a string or a block comment is never rewritten, nor is one with a key that's in doubt.
 10. Without `--long-strings`, a file is refused whenever an old key stands on or after a line where a string runs on to the next.
 11. A refused file is never written.
+12. A run that exits with 0, 1 or 2 names every file that it rewrote, if standard error can be written.
 
 ## Other rules that a user would notice
 - If a file ends inside a string or a block comment, and has an old key standing by itself anywhere, it's left alone and counts as an error. The line that's named is where the last string opened, so the stray quote may be earlier.
@@ -39,5 +39,6 @@
 - A backup has the original's modification time, belongs to whoever ran the command, and may have a narrower mode. So restore one by copying it over the file.
 - If the latest backup already equals the file, as after an interrupted run, no new one is made.
 - Each file is replaced whole or not at all, but an interrupted run may leave some files migrated and others not. Running it again finishes the job.
-- With `--write`, a file's rewrites are printed once it has been replaced. A file that someone edits during the run is left alone and counts as an error, unless the edit comes in the instant before it's replaced. It may still get a backup.
+- With `--write`, a file's rewrites are printed once it has been replaced. If the run is killed or its pipe is closed just then, only its backup shows them.
+- A file that someone edits during the run is left alone and counts as an error, unless the edit comes in the instant before it's replaced. It may still get a backup.
 - Runs with `--write` on the same tree take turns.

@@ -70,6 +70,10 @@ fn warn(message: Str) {
   io.print_error("{program}: {printf.replace_control_chars(message)}")
 }
 
+fn warn_unlisted(path: Path) {
+  warn("{path.display()}: rewritten, but its rewrites couldn't all be listed")
+}
+
 fn load_migrator(path: Path, style: CommentStyle) -> Migrator {
   claim if succeeds {
     result.style == style and any io.read_text(from, _) returned text {
@@ -283,8 +287,8 @@ fn run(options: Options) -> Totals {
     print_rewrites.calls.size == files_with_rewrites() and print_rewrites never failed
   }
 
-  // Each file that's replaced is then listed or named in a message, however the run ends. Only a
-  // closed pipe is let off, as that ends the program with 141.
+  // Each file that's replaced is then listed or named in a message, even if the run fails, unless
+  // the pipe was closed.
   claim after backups.replace_file(folder, name, _, _) returned _ {
     folder.inside(name) is some(path)
       and (any print_rewrites(_, listed, _) returned _ { listed == path }
@@ -322,7 +326,13 @@ fn run(options: Options) -> Totals {
     }
 
     if rewrites.is_empty() { continue }
-    print_rewrites(migrator.table, tree.path_in(top, entry.name), rewrites)
+    path = tree.path_in(top, entry.name)
+    print_rewrites(migrator.table, path, rewrites) catch e {
+      // A closed pipe means that the reader has seen enough, and ends the program with 141.
+      if options.write and e.reason is not :closed { warn_unlisted(path) }
+      fail e
+    }
+
     totals.rewrites += rewrites.size
     totals.files += 1
   }
