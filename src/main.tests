@@ -297,6 +297,15 @@ test "a dry run, or one whose pipe is closed, says only that its output failed"
     == "migrate-directives: standard output: it's closed\n"
 }
 
+// The backup and then the new text are each synced, and so is the folder after each.
+test "a file is named as rewritten if the disk fails just after its rename"
+    with Fs, Disk, FileInfo, FileControl = disk_with_tree() {
+  Fs.syncs_before_failure = 3
+  run = run_with_output("--write table t", 3 * list_size, :full)
+  expect run.exit_code == 1 and changed_files() == ["a"]
+  expect run.stderr.lines().has(unlisted_note("a"))
+}
+
 type EditOutcome = migrated_too | file_left_alone | lost | made_afterward
 
 // Edits a file just before a run's nth file operation. Returns none if the run has fewer.
