@@ -306,6 +306,16 @@ test "a file is named as rewritten if the disk fails just after its rename"
   expect run.stderr.lines().has(unlisted_note("a"))
 }
 
+test "whichever call the disk fails, each file that has changed is listed or named as rewritten"
+    with Fs, Disk, FileInfo, FileControl = disk_with_tree() {
+  calls = each(0..=200)
+  Fs.failing_calls = [calls]
+  run = run_with_output("--write table t", 3 * list_size, :full)
+  if calls == 200 { expect not Fs.failing_calls.is_empty() }  // So no call was left out.
+  Fs.failing_calls = []
+  expect_changes_are_told(run)
+}
+
 type EditOutcome = migrated_too | file_left_alone | lost | made_afterward
 
 // Edits a file just before a run's nth file operation. Returns none if the run has fewer.
