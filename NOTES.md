@@ -40,5 +40,6 @@
 - If the latest backup already equals the file, as after an interrupted run, no new one is made.
 - Each file is replaced whole or not at all, but an interrupted run may leave some files migrated and others not. Running it again finishes the job.
 - With `--write`, a file's rewrites are printed once it has been replaced. If the run is killed or its pipe is closed just then, only its backup shows them.
+- If the disk fails just after a file's rename, the file counts as an error, and is also named as `rewritten, but its rewrites couldn't all be listed`. If it can't be read back either, only the error names it.
 - A file that someone edits during the run is left alone and counts as an error, unless the edit comes in the instant before it's replaced. It may still get a backup.
 - Runs with `--write` on the same tree take turns.

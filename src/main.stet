@@ -188,7 +188,8 @@ fn migrate_file(
     return []
   }
 
-  original = read_unless_binary(tree.path_in(top, entry.name), entry.stat.size) else {
+  path = tree.path_in(top, entry.name)
+  original = read_unless_binary(path, entry.stat.size) else {
     warn("skipped {entry.path.display()}: it's binary")
     return []
   }
@@ -217,7 +218,12 @@ fn migrate_file(
   }
 
   if write and not migrated.rewrites.is_empty() {
-    backups.replace_file(top, entry.name, original, migrated.text)
+    backups.replace_file(top, entry.name, original, migrated.text) catch e {
+      // The disk may have failed after the rename. If the file can't be read, `e` is all we know.
+      is_replaced = (io.read(path) == migrated.text) catch _ { false }
+      if is_replaced { warn_unlisted(path) }
+      fail e
+    }
   }
 
   migrated.rewrites
