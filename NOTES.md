@@ -1,12 +1,7 @@
 # Notes
 
 ## Open questions about the spec
-- **Which configuration language?** The spec names none. Comments run from `#` to the end of the line, as in nginx and Apache, and `--comments` adds those of C or of INI files. Strings are in double or single quotes, and have backslash escapes. So a key in a here-document, in an XML or a Lua comment, or between quotes inside a `"""` string is rewritten. Each would need a style of its own.
-- **Is an old key rewritten where it's used as a value?** The spec exempts only strings and comments, so yes: a whole word is rewritten wherever it stands on its line. Part of a longer word or of a path isn't a key. So the `ssl` of `listen 443 ssl`, `ssl://host`, `ssl's` and `ssl\a.pem` is rewritten. The alternative is to rewrite only the first word of a directive.
-- **Are `${ssl}` and `<ssl/>` keys?** `${ssl}` is rewritten and `$ssl` isn't, which suits an INI file that refers to its own key, but breaks an nginx variable that's written both ways. `<ssl>` is rewritten, and `<ssl/>` is taken for a path.
-- **What if a backup is already there?** It may be the only copy of an earlier version, so it's kept, and the new backup gets the first free number. Once some have been deleted, the highest number may not be the newest.
-- **Where should backups go?** Beside the file, where `include sites/*` loads them too, and a web server may serve them. The alternative is a folder outside the tree.
-- **Is a skipped file an error?** No. A UTF-16 file, or a link to a file outside the tree, keeps its old keys with a note and exit code 0.
+None.
 
 ## Rules that must always hold
 1. No byte inside a quoted string or a comment is ever changed.
@@ -28,7 +23,8 @@
 - A refused file is one error. A string that's never closed is reported first, then a key in doubt, and then a string that spans lines.
 - A key stands by itself unless it touches another character that a key may have, or a path or a letter that isn't ASCII follows it. So the `ssl` of `/etc/ssl` counts toward a refusal, though it's never rewritten.
 - A single quote that directly follows a word is an apostrophe, as in `O'Brien`, and a quote after a backslash opens no string. `#` starts a comment even in the middle of a word.
-- Here-documents and embedded languages, such as Lua blocks, are read as ordinary configuration.
+- Embedded languages, such as Lua blocks, are read as ordinary configuration. A key between quotes inside a `"""` string is outside any string.
+- The `ssl` of `ssl://host`, `ssl's`, `ssl\a.pem` and `<ssl>` is a whole word, and is rewritten.
 - A word that touches a `/` or follows a `\` is part of a path, and isn't rewritten. The exceptions are `</Section>` and a word beside a C comment.
 - Lines end at LF. Line endings, a UTF-8 byte-order mark and bytes that aren't UTF-8 are kept. A file with a NUL byte is binary, and that includes UTF-16. Any other file has to fit in memory, or the run stops there.
 - Two old keys may have the same replacement. A key that maps to itself is a cycle. An empty table rewrites nothing.
@@ -37,6 +33,7 @@
 - A link's target is migrated only if it's in the tree under its own name. TREE itself may be a link.
 - A rewritten file keeps its permissions and group, and under root its owner, but loses any setuid, setgid or sticky bit. Hard links to it keep the old text, unless they're in the tree too.
 - A backup has the original's modification time, belongs to whoever ran the command, and may have a narrower mode. So restore one by copying it over the file.
+- A new backup gets the first free number, so once some have been deleted, the highest may not be the newest.
 - If the latest backup already equals the file, as after an interrupted run, no new one is made.
 - Each file is replaced whole or not at all, but an interrupted run may leave some files migrated and others not. Running it again finishes the job.
 - With `--write`, a file's rewrites are printed once it has been replaced. If the run is killed or its pipe is closed just then, only its backup shows them.
