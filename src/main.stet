@@ -321,6 +321,12 @@ fn run(options: Options) -> Totals {
   for failure in listing.failures { warn(failure.unquoted()) }
 
   for entry in listing.entries {
+    // The totals are right for the turns so far. Saying so spares the prover a long search.
+    invariant totals.files == files_with_rewrites() and totals.files == print_rewrites.calls.size
+    invariant totals.rewrites == migrate_file.calls.sum(call => call.result?.size else 0)
+    invariant totals.failures
+      == listing.failures.size + migrate_file.calls.count(call => call.result is none)
+
     rewrites = migrate_file(migrator, top, entry, options.write, options.long_strings) catch e {
       warn(match e {
         io.Error(failure) => failure.unquoted()

@@ -239,13 +239,13 @@ pub fn Migrator.is_mentioned_in(self, text: [u8], from_line: Int = 1) -> Bool {
   var at = 0, line_number = 1
   while @next_match(text, at) is some(found) {
     invariant 0 <= at <= text.size and line_number == line_at(text, at)
+
+    // Nothing that has been passed over was a mention.
     invariant not is_mentioned_before(@table, @style, text, from_line, at)
 
     proof only_longest_stands_alone(@table, @style, text, from_line, at, found)
     line_number += text[at..found.start].count(byte => byte == '\n')
-    prove text[found.start..found.end] == @table.renames[found.index].old_key
     prove @table.renames[found.index].old_key.count(byte => byte == '\n') == 0
-    prove line_number == line_at(text, found.end)
     follows_word = text.get(found.start - 1) is some(byte) and syntax.is_key_byte(byte)
     stands_alone = not follows_word and syntax.key_may_end(@style, text[found.end..])
     if stands_alone and line_number >= from_line { return true }

@@ -182,7 +182,6 @@ pub fn survey(style: CommentStyle, text: [u8]) -> Survey {
       not grammar.runs_on_at(style, text, earlier)
     }
 
-    proof grammar.reader_agrees(style, text, at)
     if not state.is_protected { opened_at = at }
     if byte == '\n' and is_in_string(state) and runs_on_at is none { runs_on_at = at }
     state = next_state(style, state, byte)
