@@ -5,20 +5,21 @@ None.
 
 ## Rules that must always hold
 1. No byte inside a quoted string or a comment is ever changed.
-2. Running the migrator a second time on its own output changes nothing.
+2. With any table that's accepted, running the migrator a second time on its own output changes nothing.
 3. Every reported line number is the line of the match in the original file.
 4. A file with no rewrites is never written, and without `--write` no file is.
 5. The backup of a rewritten file always exists before the original is replaced, and holds the bytes that were migrated.
-6. A table whose replacements form a chain or a cycle is refused.
+6. A table is refused if rules that overlap have the same old key, or form a chain or a cycle. So is one that renames a HOST by a rule with no place or `as directive`.
 7. No backup is ever overwritten or migrated.
 8. The report lists each rewrite of each file that's migrated, once and in order, and nothing else.
 9. A file that ends inside a string or a block comment is never rewritten, nor is one with a key that's in doubt.
-10. Without `--long-strings`, a file is refused whenever an old key stands on or after a line where a string runs on to the next.
+10. Without `--long-strings`, a file is refused whenever an old key, whatever its place, stands on or after a line where a string runs on to the next.
 11. A refused file is never written.
 12. A run that exits with 0, 1 or 2 names every file that it rewrote, if standard error can be written.
+13. A rule with a place rewrites its key everywhere in that place, and nowhere else. A rule with no place rewrites it wherever it's a whole word.
 
 ## Other rules that a user would notice
-- If a file ends inside a string or a block comment, and has an old key standing by itself anywhere, it's left alone and counts as an error. The line that's named is where the last string opened, so the stray quote may be earlier.
+- If a file ends inside a string or a block comment, and has an old key standing by itself anywhere, even out of its place, it's left alone and counts as an error. The line that's named is where the last string opened, so the stray quote may be earlier.
 - A file is also left alone, and counts as an error, if a key that would be rewritten is in doubt. That's when the key is between two quotes of a kind on its line, or after a comment's mark, and the line's quotes are unclear: one is an apostrophe or is escaped outside any string or comment, or a string runs on to another line or into a letter. So `O'Brien ssl O'Neil` is refused too. The first such line is named. Only the key's own line is looked at, so with `--long-strings`, a key in the middle of a long string that stray quotes turn inside out is rewritten.
 - A refused file is one error. A string that's never closed is reported first, then a key in doubt, and then a string that spans lines.
 - A key stands by itself unless it touches another character that a key may have, or a path or a letter that isn't ASCII follows it. So the `ssl` of `/etc/ssl` counts toward a refusal, though it's never rewritten.
@@ -28,6 +29,11 @@ None.
 - A word that touches a `/` or follows a `\` is part of a path, and isn't rewritten. The exceptions are `</Section>` and a word beside a C comment.
 - Lines end at LF. Line endings, a UTF-8 byte-order mark and bytes that aren't UTF-8 are kept. A file with a NUL byte is binary, and that includes UTF-16. Any other file has to fit in memory, or the run stops there.
 - Two old keys may have the same replacement. A key that maps to itself is a cycle. An empty table rewrites nothing.
+- A table's lines are checked in order, each for its form, then its keys and then a repeat. Chains and cycles come next, and a renamed HOST last.
+- The chain that's shown goes from each rule to the first one that overlaps it and renames its replacement. It's called a cycle if it comes back to a key.
+- In a statement, white space is a space, a tab, LF, CR or a form feed. A comment or a string beside a `{` isn't white space.
+- A backslash doesn't escape a `;` or a `{`. The last backslash on a line continues it even if it follows another, and doesn't if a space follows it.
+- A directive has to follow its `<` or `</` directly. A statement that begins with a string or a path, such as `"ssl" on` or `ssl/a on`, has no directive and no values.
 - Hidden files, such as .htaccess, are migrated. Any file whose name ends in `.bak` or `.bak.N` counts as a backup. The files in a folder with such a name are migrated.
 - The run's own output isn't migrated if it's saved in the tree by `>`, by `>>`, or by `tee` into a new file. An earlier run's report is an ordinary file, and so is one that `tee -a` adds to. A file that's empty when the tree is listed is left out.
 - A link's target is migrated only if it's in the tree under its own name. TREE itself may be a link.
