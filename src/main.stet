@@ -16,7 +16,7 @@ data Options {
   write: Bool,                     // rewrite the files, and keep a backup of each as FILE.bak
   comments: CommentStyle = :hash,  // besides #, c has // and /* */ comments, and ini has ;
   long_strings: Bool,              // you've looked, and strings that span lines are meant
-  table_file: cli.File,            // a file with an old key and its replacement on each line
+  table_file: cli.File,            // lines of OLD NEW, OLD NEW as directive or OLD NEW in HOST
   tree: cli.File,                  // the folder to migrate
 }
 

@@ -592,3 +592,58 @@ test "--comments says which comments the files have" with scenarios {
     expect run_command("--comments lua table web").exit_code == 2
   })
 }
+
+test "a rule with a place leaves its key alone elsewhere" with scenarios {
+  with_tool(() => {
+    write_file(
+      "table",
+      """
+        hot_standby replica in wal_level
+        archive replica in wal_level  # also gone
+        wal_keep_segments wal_keep_size as directive
+        """,
+    )
+    write_file(
+      "t/a.conf",
+      """
+        wal_level = hot_standby  # or archive
+        hot_standby = on
+        wal_keep_segments=64
+        label = wal_keep_segments archive
+        """,
+    )
+    write_file("t/b.conf", "hot_standby = on\n[wal_keep_segments]\nwal_level = 'archive'\n")
+    out_of_place = io.stat("t/b.conf")
+    (command, verb) = each(("table t", "would rewrite"), ("--write table t", "rewrote"))
+    expect run_command(command) == CommandResult {
+      stdout: "t/a.conf:1: hot_standby -> replica\nt/a.conf:3: wal_keep_segments -> wal_keep_size\n",
+      stderr: "{verb} 2 keys in 1 file\n",
+    }
+
+    expect io.stat("t/b.conf") == out_of_place and not io.exists("t/b.conf.bak")
+  })
+}
+
+test "a key that's out of place isn't in doubt, but counts toward the other refusals"
+    with scenarios {
+  with_tool(() => {
+    write_file("table", "ssl tls as directive\n")
+    write_file("t/a.conf", "banner \"one\ntwo\";\nlisten 443 ssl;\n")
+    write_file("t/b.conf", "owner O'Brien ssl O'Neil\nssl on\n")
+    write_file("t/c.conf", "listen 443 ssl;\nbanner \"one\n")
+    expect run_command("table t") == CommandResult {
+      exit_code: 1,
+      stdout: "t/b.conf:2: ssl -> tls\n",
+      stderr: "migrate-directives: t/a.conf:1: {spans_lines}\n"
+        + "migrate-directives: t/c.conf:2: not migrated, as a string or a comment is never closed\n"
+        + "would rewrite 1 key in 1 file, with 2 errors\n",
+    }
+  })
+}
+
+test "a table with a place that isn't understood is refused" with scenarios {
+  with_tool(() => {
+    write_file("table", "ssl tls as directive\nspdy http2 as value\n")
+    expect run_command("table etc") == refusal("table:2: expected an old key and its replacement")
+  })
+}

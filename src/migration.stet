@@ -4,13 +4,16 @@ part proofs/migration, proofs/listing
 import extra/multi_search
 import ./grammar { line_at }
 import ./plain
-import ./renames { Table }
-import ./syntax { CommentStyle, State }
+import ./renames { Place, Table }
+import ./statements
+import ./syntax { CommentStyle, Key, State }
 
 pub type Migrator {
   pub readonly table: Table,
   pub readonly style: CommentStyle,
   searcher: multi_search.Searcher,
+  indexes: Map<(List<u8>, Place), Size>,  // of the renames, by old key and place
+  longest_name: Size,                     // the size of the longest old key or HOST
 }
   claim compile(@table) is some(compiled) and identical(compiled, @searcher)
 
@@ -22,7 +25,41 @@ fn compile(table: Table) -> multi_search.Searcher? {
 // Returns none if the table is too large for the searcher.
 pub fn Migrator.new(take table: Table, style: CommentStyle) -> Migrator? {
   searcher = try compile(table)
-  Migrator { table, style, searcher }
+  var indexes = Map<(List<u8>, Place), Size>(), longest_name = 0
+  for index, rename in table.renames {
+    indexes[(rename.old_key, rename.place)] = index
+    longest_name = max(longest_name, rename.old_key.size)
+    if rename.place is :values(host) { longest_name = max(longest_name, host.size) }
+  }
+
+  Migrator { table, style, searcher, indexes, longest_name }
+}
+
+// Returns the name that a directive has once it's migrated.
+fn Migrator.migrated_name(self, directive: [u8]) -> [u8] {
+  index = @indexes.get((copy directive, :directive))
+    else @indexes.get((copy directive, :anywhere))
+    else return directive
+  @table.renames[index].new_key
+}
+
+// Returns the place of a word that starts where the reader is, if a rule could name it.
+fn Migrator.place_at(self, reader: statements.Reader) -> Place? {
+  if reader.part is not :body { return :directive }
+
+  // Otherwise a huge directive would be read again for each of its values.
+  if reader.directive.size > @longest_name { return none }
+  :values(try Key.of(copy @migrated_name(reader.directive)))
+}
+
+// Returns which rename applies to a match that's a whole word, if any does.
+fn Migrator.rename_for(self, found: multi_search.Match, edit reader: statements.Reader) -> Size? {
+  // A rule with no place is the only one for its key, and needs no statements to be read.
+  rename = @table.renames[found.index]
+  if rename.place is :anywhere { return found.index }
+
+  reader.read_to(found.start)
+  @indexes.get((copy rename.old_key, try @place_at(reader)))
 }
 
 // Returns the leftmost old key that starts at or after `from`, and the longest one there.
@@ -51,7 +88,7 @@ fn Migrator.next_match(self, text: [u8], from: Int) -> multi_search.Match? {
 }
 
 // `start` and `line_number` say where the old key is in the original text, and `rename_index` is
-// its place in the table.
+// its rule's position in the table.
 pub data Rewrite { start: Size, line_number: Int, rename_index: Size }
 
 pub data Migration { text: List<u8>, rewrites: List<Rewrite> }
@@ -76,7 +113,7 @@ spec fn with_rewrites(table: Table, text: [u8], rewrites: [Rewrite]) -> [u8] {
     + text[end..]
 }
 
-// Replaces each old key that's a whole word outside strings and comments.
+// Replaces each old key that's a whole word in its rule's place, outside strings and comments.
 pub fn Migrator.migrate(self, text: [u8]) -> Migration {
   // Every such key is replaced, and nothing else is.
   claim result.text == plain.migrated(@table, @style, :start, text)
@@ -120,6 +157,7 @@ pub fn Migrator.migrate(self, text: [u8]) -> Migration {
 
   var migrated = List<u8>(), rewrites = List<Rewrite>()
   var at = 0, state = State.start, line_number = 1
+  var reader = statements.Reader.new(@style, text)
 
   // A key lies within one word, so if a word is a key, it's the leftmost and longest match there.
   while @next_match(text, at) is some(found) {
@@ -145,11 +183,13 @@ pub fn Migrator.migrate(self, text: [u8]) -> Migration {
     prove rename.old_key.count(byte => byte == '\n') == 0
     prove line_number == line_at(text, found.end)
     proof only_longest_applies(@table, @style, state, text, found)
-    if state.key_may_start and syntax.key_may_end(@style, text[found.end..]) {
+    if state.key_may_start
+        and syntax.key_may_end(@style, text[found.end..])
+        and @rename_for(found, edit reader) is some(rename_index) {
       proof syntax.key_is_a_word(@style, state, rename.old_key)
-      rewrite = Rewrite { start: found.start, line_number, rename_index: found.index }
+      rewrite = Rewrite { start: found.start, line_number, rename_index }
       proof lists_key(@table, @style, text, rewrite, rewrites, migrated)
-      migrated.extend(rename.new_key)
+      migrated.extend(@table.renames[rename_index].new_key)
       rewrites.push(rewrite)
     } else {
       proof none_due_in_word(@table, @style, text, found.start, found.end)

@@ -30,6 +30,32 @@ test "a longer word, a path or another case isn't a key" {
   expect migrated(text) == text
 }
 
+const placed_table =
+  "ssl tls as directive\nspdy http2 in bind\nlisten bind as directive\nlog log_file"
+
+fn migrated_by(table_text: Str, text: Str) -> Text {
+  migrator_for(table_text).migrate(text).text.utf8_lossy()
+}
+
+fn migrated_in_place(text: Str) -> Text { migrated_by(placed_table, text) }
+
+test migrated_in_place {
+  "ssl ssl; a ssl"                 => "tls ssl; a ssl"
+  "<ssl>\n</ssl>"                  => "<tls>\n</tls>"
+  "<ssl></ssl>"                    => "<tls></ssl>"
+  "bind spdy 1 spdy; spdy; a spdy" => "bind http2 1 http2; spdy; a spdy"
+  "listen listen spdy"             => "bind listen http2"
+  "bind_to spdy; a bind spdy"      => "bind_to spdy; a bind spdy"
+  `bind "spdy" a/spdy spdy # spdy` => `bind "spdy" a/spdy http2 # spdy`
+  "[ssl] spdy log\nlog log"        => "[ssl] spdy log_file\nlog_file log_file"
+}
+
+test "HOST is a directive's name once a rule has renamed that directive" {
+  expect migrated_by("a b in new\nformer new", "former a; new a") == "new b; new b"
+  expect migrated_by("a b in new\nformer new in c", "former a") == "former a"
+  expect migrated_by("a b in longest_name", "longest_name a") == "longest_name b"
+}
+
 test "an empty table rewrites nothing" {
   expect migrator_for("").migrate("ssl") == Migration { text: "ssl".bytes, rewrites: [] }
 }

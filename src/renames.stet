@@ -1,7 +1,10 @@
 // The table that maps each old key to its replacement.
 import ./syntax { Key }
 
-pub data Rename { old_key: Key, new_key: Key }
+// Where a rule applies: anywhere, `as directive` or `in HOST`.
+pub type Place = anywhere | directive | values(host: Key)
+
+pub data Rename { old_key: Key, new_key: Key, place: Place }
 
 pub type Table { pub readonly renames: List<Rename> }
   // No replacement is itself replaced, so there's no chain and no cycle.
@@ -37,7 +40,7 @@ pub fn Problem.message(self) -> Text {
 
 data Row { rename: Rename, line_number: Int }
 
-// Reads a table that has an old key and its replacement on each line, and `#` comments.
+// Reads a table that has an old key, its replacement and any place on each line, and `#` comments.
 pub fn parse(text: Str) -> Table {
   var rows = Map<List<u8>, Row>()
   for index, line in text.trim_prefix("\u{feff}").lines() {
@@ -66,8 +69,20 @@ pub fn parse(text: Str) -> Table {
 }
 
 fn parse_rename(content: Str) -> Rename {
-  [old_word, new_word] = content.words().list() else fail Problem.not_two_keys
-  Rename { old_key: parse_key(old_word), new_key: parse_key(new_word) }
+  match content.words().list() {
+    [from, to] => Rename { old_key: parse_key(from), new_key: parse_key(to), place: :anywhere }
+    [from, to, "as", "directive"] => Rename {
+      old_key: parse_key(from),
+      new_key: parse_key(to),
+      place: :directive,
+    }
+    [from, to, "in", host] => Rename {
+      old_key: parse_key(from),
+      new_key: parse_key(to),
+      place: :values(parse_key(host)),
+    }
+    else => fail Problem.not_two_keys
+  }
 }
 
 fn parse_key(word: Str) -> Key { Key.of(copy word.bytes) else fail Problem.not_a_key(word) }

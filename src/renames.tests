@@ -1,7 +1,17 @@
 // Returns the table's renames, or why it's refused.
 fn outcome(text: Str) -> Text {
   parsed = parse(text) catch e { return "{e.line_number}: {e.problem.message()}" }
-  parsed.renames.map(it => "{it.old_key.utf8_lossy()}={it.new_key.utf8_lossy()}").join(" ")
+  parsed.renames.map(it => it.shown()).join(" ")
+}
+
+fn Rename.shown(self) -> Text {
+  place = match @place {
+    :anywhere => ""
+    :directive => "(directive)"
+    :values(host) => "(in {host.utf8_lossy()})"
+  }
+
+  "{@old_key.utf8_lossy()}={@new_key.utf8_lossy()}{place}"
 }
 
 test "a table has a pair of keys on each line" {
@@ -21,6 +31,19 @@ test "a line that isn't two keys is refused" {
   word = each("\"b\"", "b/c", "b;", "é")
   expect outcome("a {word}")
     == "1: {word} isn't a key, which has only ASCII letters, digits and _ - . $ @"
+}
+
+test "a rule may have a place" {
+  expect outcome("a b as directive\nc d\tin  e# why\nin as in directive")
+    == "a=b(directive) c=d(in e) in=as(in directive)"
+}
+
+test "a place of any other form is refused" {
+  place =
+    each("as", "in", "as value", "as Directive", "IN a", "in a b", "as directive in a", "on a")
+  expect outcome("x y {place}") == "1: expected an old key and its replacement"
+  expect outcome("x y in a/b")
+    == "1: a/b isn't a key, which has only ASCII letters, digits and _ - . $ @"
 }
 
 test "a key that's listed twice is refused" {
