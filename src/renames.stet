@@ -4,17 +4,25 @@ import ./syntax { Key }
 // Where a rule applies: anywhere, `as directive` or `in HOST`.
 pub type Place = anywhere | directive | values(host: Key)
 
+// Whether one word could be in both places.
+pub spec fn overlap(a: Place, b: Place) -> Bool { a is :anywhere or b is :anywhere or a == b }
+
 pub data Rename { old_key: Key, new_key: Key, place: Place }
 
 pub type Table { pub readonly renames: List<Rename> }
-  // No replacement is itself replaced, so there's no chain and no cycle.
+  // No replacement is itself replaced in the same place, so there's no chain and no cycle.
   claim every first in @renames {
-    every second in @renames { first.new_key != second.old_key }
+    every second in @renames {
+      if overlap(first.place, second.place) { first.new_key != second.old_key }
+    }
   }
-  // No key has two replacements.
+  // No key has two replacements in one place.
   claim every i in 0..@renames.size {
     every j in 0..@renames.size {
-      if @renames[i].old_key == @renames[j].old_key { i == j }
+      if @renames[i].old_key == @renames[j].old_key
+          and overlap(@renames[i].place, @renames[j].place) {
+        i == j
+      }
     }
   }
 
@@ -40,32 +48,46 @@ pub fn Problem.message(self) -> Text {
 
 data Row { rename: Rename, line_number: Int }
 
+// The rules that have been read, in order, and the first for each old key.
+type Rows { all: Map<(List<u8>, Place), Row> = Map(), firsts: Map<List<u8>, Row> = Map() }
+
+// Returns the first rule for this old key that overlaps the place.
+fn Rows.overlapping(self, key: [u8], place: Place) -> read Row? {
+  if place is :anywhere { return @firsts.get(key) }
+
+  // These two would overlap each other, so there's at most one.
+  @all.get((copy key, copy place)) else @all.get((copy key, :anywhere))
+}
+
+fn Rows.add(edit self, row: Row) {
+  @all[(row.rename.old_key, row.rename.place)] = row
+  if not @firsts.has(row.rename.old_key) { @firsts[row.rename.old_key] = row }
+}
+
 // Reads a table that has an old key, its replacement and any place on each line, and `#` comments.
 pub fn parse(text: Str) -> Table {
-  var rows = Map<List<u8>, Row>()
+  var rows = Rows {}
   for index, line in text.trim_prefix("\u{feff}").lines() {
-    invariant every key, row in rows { row.rename.old_key == key }
-
     line_number = index + 1
     (content, _) = line.cut('#')
     if content.is_blank() { continue }
 
     rename = parse_rename(content) catch problem { fail InvalidTable { line_number, problem } }
-    if rows.get(rename.old_key) is some(first) {
+    if rows.overlapping(rename.old_key, rename.place) is some(first) {
       problem = Problem.repeated(rename.old_key.utf8_lossy(), first.line_number)
       fail InvalidTable { line_number, problem }
     }
 
-    rows[rename.old_key] = Row { rename, line_number }
+    rows.add(Row { rename, line_number })
   }
 
-  for _, row in rows {
-    if rows.has(row.rename.new_key) {
+  for _, row in rows.all {
+    if rows.overlapping(row.rename.new_key, row.rename.place) is not none {
       fail InvalidTable { line_number: row.line_number, problem: trace_from(row.rename, rows) }
     }
   }
 
-  Table { renames: rows.map((_, row) => row.rename) }
+  Table { renames: rows.all.map((_, row) => row.rename) }
 }
 
 fn parse_rename(content: Str) -> Rename {
@@ -89,13 +111,13 @@ fn parse_key(word: Str) -> Key { Key.of(copy word.bytes) else fail Problem.not_a
 
 // Follows the replacements until they end or come back to a key, to show the operator the whole
 // chain or cycle.
-fn trace_from(first: Rename, rows: Map<List<u8>, Row>) -> Problem {
+fn trace_from(first: Rename, rows: Rows) -> Problem {
   var keys: List<Text> = [first.old_key.utf8_lossy()]
-  var seen = Set.of(keys), key = first.new_key
+  var seen = Set.of(keys), last = first
   loop {
-    keys.push(key.utf8_lossy())
-    if not seen.add(key.utf8_lossy()) { return :cycle(keys) }
-    next = rows.get(key) else return :chain(keys)
-    key = next.rename.new_key
+    keys.push(last.new_key.utf8_lossy())
+    if not seen.add(last.new_key.utf8_lossy()) { return :cycle(keys) }
+    next = rows.overlapping(last.new_key, last.place) else return :chain(keys)
+    last = next.rename
   }
 }

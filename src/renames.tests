@@ -61,6 +61,29 @@ test "a cycle is refused" {
   expect outcome("a b\nb c\nc b") == "1: the replacements form a cycle: a -> b -> c -> b"
 }
 
+test "a key may be listed again for another place" {
+  expect outcome("a b as directive\na c in x\na d in y") == "a=b(directive) a=c(in x) a=d(in y)"
+}
+
+test "a key that's listed again for the same place is refused, with the first line it overlaps" {
+  (place, line_number) = each(("", 1), ("as directive", 2), ("in y", 3))
+  expect outcome("a b in x\na c as directive\na d in y\na e {place}")
+    == "4: a already has a replacement, on line {line_number}"
+  expect outcome("a b\na b {place}") == "2: a already has a replacement, on line 1"
+}
+
+test "only rules that overlap form a chain or a cycle" {
+  expect outcome("yes no in A\nno yes in B") == "yes=no(in A) no=yes(in B)"
+  expect outcome("a b as directive\nb c in b") == "a=b(directive) b=c(in b)"
+  expect outcome("a b in x\nb c in y\nb d in x\nd e as directive")
+    == "1: the replacements form a chain: a -> b -> d"
+  expect outcome("a b in x\nb c\nc d in y\nc e in x")
+    == "1: the replacements form a chain: a -> b -> c -> d"
+  expect outcome(each("a b\nb a in x", "a b in x\nb a", "a b as directive\nb a as directive"))
+    == "1: the replacements form a cycle: a -> b -> a"
+  expect outcome("a a in x") == "1: the replacements form a cycle: a -> a"
+}
+
 type Name = a | b | c | d | e
 
 test "a table is accepted unless a key repeats or is also a replacement" (pairs: [(Name, Name)]) {
