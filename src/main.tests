@@ -739,6 +739,10 @@ test "a table is refused if its places aren't understood, or its rules clash" wi
         "spdy h2 in listen\nh2 quic as directive\nh2 http2 in listen\n",
         "table:1: the replacements form a chain: spdy -> h2 -> http2",
       ),
+      (
+        "log log_file\nspdy http2 in listen\nlisten bind as directive\n",
+        `table:2: listen is renamed to bind, so write "in bind"`,
+      ),
     )
 
     write_file("table", text)

@@ -25,6 +25,14 @@ pub type Table { pub readonly renames: List<Rename> }
       }
     }
   }
+  // Each HOST is a name that its directive keeps.
+  claim every first in @renames {
+    every second in @renames {
+      if first.place is :values(host) and overlap(second.place, :directive) {
+        second.old_key != host
+      }
+    }
+  }
 
 pub data InvalidTable { line_number: Int, problem: Problem }
 
@@ -34,6 +42,7 @@ pub type Problem =
   | repeated(key: Text, first_line_number: Int)
   | chain(keys: List<Text>)
   | cycle(keys: List<Text>)
+  | renamed_host(host: Text, new_name: Text)
 
 pub fn Problem.message(self) -> Text {
   match self {
@@ -43,6 +52,7 @@ pub fn Problem.message(self) -> Text {
       "{key} already has a replacement, on line {first_line_number}"
     :chain(keys) => "the replacements form a chain: {keys.join(" -> ")}"
     :cycle(keys) => "the replacements form a cycle: {keys.join(" -> ")}"
+    :renamed_host(host, new_name) => "{host} is renamed to {new_name}, so write \"in {new_name}\""
   }
 }
 
@@ -84,6 +94,13 @@ pub fn parse(text: Str) -> Table {
   for _, row in rows.all {
     if rows.overlapping(row.rename.new_key, row.rename.place) is not none {
       fail InvalidTable { line_number: row.line_number, problem: trace_from(row.rename, rows) }
+    }
+  }
+
+  for _, row in rows.all {
+    if row.rename.place is :values(host) and rows.overlapping(host, :directive) is some(other) {
+      problem = Problem.renamed_host(host.utf8_lossy(), other.rename.new_key.utf8_lossy())
+      fail InvalidTable { line_number: row.line_number, problem }
     }
   }
 

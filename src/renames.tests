@@ -84,6 +84,22 @@ test "only rules that overlap form a chain or a cycle" {
   expect outcome("a a in x") == "1: the replacements form a cycle: a -> a"
 }
 
+test "a HOST that's renamed as a directive is refused, at the first rule that's in it" {
+  expect outcome("a b in new\nc d in x\ne f in x\nx new {each("", "as directive")}")
+    == `2: x is renamed to new, so write "in new"`
+  expect outcome("a b in x\nx y in x") == "a=b(in x) x=y(in x)"
+}
+
+test "any other error comes before that of a renamed HOST" {
+  (line, message) = each(
+    ("c", "expected an old key and its replacement"),
+    ("x z", "x already has a replacement, on line 2"),
+    ("c c", "the replacements form a cycle: c -> c"),
+  )
+
+  expect outcome("a b in x\nx y\n{line}") == "3: {message}"
+}
+
 type Name = a | b | c | d | e
 
 test "a table is accepted unless a key repeats or is also a replacement" (pairs: [(Name, Name)]) {
@@ -96,5 +112,36 @@ test "a table is accepted unless a key repeats or is also a replacement" (pairs:
     expect outcome(text) == pairs.map(((from, to)) => "{from.name}={to.name}").join(" ")
   } else {
     expect parse(text) fails InvalidTable { .. }
+  }
+}
+
+// Each rule is an old key, its replacement, and its place as the table has it.
+fn is_acceptable(rules: [(Str, Str, Str)]) -> Bool {
+  for i, (from, to, place) in rules {
+    for j, (other_from, _, other_place) in rules {
+      overlaps = place == "" or other_place == "" or place == other_place
+      if overlaps and (to == other_from or (from == other_from and i != j)) { return false }
+      if other_place == "in {from}" and place is "" | "as directive" { return false }
+    }
+  }
+
+  true
+}
+
+test "each table of three rules is accepted just if they don't clash" {
+  var rules = List<(Str, Str, Str)>()
+  for (from, to) in [("a", "b"), ("a", "c"), ("b", "a"), ("b", "c"), ("c", "c"), ("c", "d")] {
+    for place in ["", "as directive", "in a", "in b"] { rules.push((from, to, place)) }
+  }
+
+  for first in rules {
+    for second in rules {
+      for third in rules {
+        chosen = [first, second, third]
+        text = chosen.map(((from, to, place)) => "{from} {to} {place}\n").join("")
+        is_accepted = (parse(text).renames.size == 3) catch _ { false }
+        expect (text, is_accepted) == (text, is_acceptable(chosen))
+      }
+    }
   }
 }
