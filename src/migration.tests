@@ -162,3 +162,80 @@ test "a second run changes nothing, whatever the text" (style: CommentStyle, cho
   once = migrator.migrate(text).text
   expect migrator.migrate(once) == Migration { text: once, rewrites: [] }
 }
+
+const swapping_table = "a b in h\nb a in k\na k as directive\ng h\nk g2 in h"
+
+// A file is built from these statements, so each word's place is known without reading it back.
+table Head     | before: Str | after: Str | host: Str {
+  plain_host   | "h"         | "h"        | "h"
+  renamed_host | "g"         | "h"        | "h"
+  other_host   | "k"         | "k"        | "k"
+  placed_host  | "</a"       | "</k"      | "k"
+  unknown      | "b"         | "b"        | ""
+  longer       | "ha"        | "ha"       | ""
+  section      | "[g]"       | "[h]"      | ""
+  path         | "h/a"       | "h/a"      | ""
+  string       | `"h"`       | `"h"`      | ""
+}
+
+type Value = a | b | g | k
+
+table migrated_value(value: Value, host: Str) -> Str {
+  :a | "h" => "b"
+  :b | "k" => "a"
+  :k | "h" => "g2"
+  :g | _   => "h"
+  _  | _   => value.name
+}
+
+const leads = ["", " \t", "} ", "/* ; */", "\\\n"]
+const gaps = [" ", "=", "\\\n", " \\\r\n ", " $\{", ` "a; { b" `, "/* a;\n */", " } "]
+const ends = ["\n", "\r\n", ";", " \{", "\{ ", "\{\\\n", "# a \\\n", "// a\n"]
+
+data Statement { lead: u8, head: Head, values: List<(u8, Value)>, end: u8 }
+
+fn one_of(choices: [Str], choice: u8) -> Str { choices[Int(choice) % choices.size] }
+
+test "each word gets the replacement for its place" (file: [Statement]) {
+  var before = "", after = ""
+  for statement in file {
+    before += "{one_of(leads, statement.lead)}{statement.head.before}"
+    after += "{one_of(leads, statement.lead)}{statement.head.after}"
+    for (gap, value) in statement.values {
+      before += "{one_of(gaps, gap)}{value.name}"
+      after += "{one_of(gaps, gap)}{migrated_value(value, statement.head.host)}"
+    }
+
+    before += one_of(ends, statement.end)
+    after += one_of(ends, statement.end)
+  }
+
+  expect migrator_for(swapping_table, :c).migrate(before).text == after.bytes
+}
+
+const statement_fragments = [
+  "a",
+  "b",
+  "g",
+  "h ",
+  "k ",
+  " ",
+  "\n",
+  "\r",
+  "\"",
+  "\\",
+  "#",
+  "/",
+  "*",
+  "<",
+  ";",
+  "\{",
+  "}",
+]
+
+test "a second run changes nothing when rules have places" (style: CommentStyle, choices: [u8]) {
+  text = choices.map(choice => one_of(statement_fragments, choice)).join("")
+  migrator = migrator_for(swapping_table, style)
+  once = migrator.migrate(text).text
+  expect migrator.migrate(once) == Migration { text: once, rewrites: [] }
+}

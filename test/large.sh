@@ -40,6 +40,27 @@ test "$code" = 1
 test ! -s out
 grep -qF 'long/conf:1000001: not migrated, as a string spans lines' err
 
+# Each of 2,000 hosts is renamed, and has its own replacement for the same value.
+awk 'BEGIN {
+  for (i = 0; i < 2000; i++) print "old_" i, "newer_" i, "as directive\nyes on_" i, "in newer_" i
+}' > placed_table
+mkdir placed
+awk 'BEGIN { for (i = 0; i < 1000000; i++) print "old_" i % 2000, "yes old_1; yes" }' > placed/conf
+"$PROGRAM" --write placed_table placed > out 2> err
+echo 'rewrote 2,000,000 keys in 1 file' | diff - err
+awk 'BEGIN { for (i = 0; i < 1000000; i++) print "newer_" i % 2000, "on_" i % 2000, "old_1; yes" }' |
+  cmp - placed/conf
+
+# One statement has a directive of 4 MB and a million values. Neither is read again for each value.
+mkdir wide
+awk 'BEGIN {
+  for (i = 0; i < 1000000; i++) printf "long"
+  for (i = 0; i < 1000000; i++) printf " yes"
+  print "; newer_7 yes"
+}' > wide/conf
+"$PROGRAM" placed_table wide > out 2> err
+echo 'wide/conf:1: yes -> on_7' | diff - out
+
 # A disk image that's larger than memory is skipped like any binary file. It's sparse.
 mkdir images
 dd if=/dev/null of=images/disk.img bs=1048576 seek=200000 2> err
