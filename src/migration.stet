@@ -5,7 +5,7 @@ import extra/multi_search
 import ./grammar { line_at }
 import ./plain
 import ./renames { Place, Table }
-import ./statements
+import ./statements { context_at, first_context }
 import ./syntax { CommentStyle, Key, State }
 
 pub type Migrator {
@@ -16,6 +16,16 @@ pub type Migrator {
   longest_name: Size,                     // the size of the longest old key or HOST
 }
   claim compile(@table) is some(compiled) and identical(compiled, @searcher)
+  claim every index, rename in @table.renames {
+    @indexes.get((rename.old_key, rename.place)) == index
+  }
+  claim every key, index in @indexes {
+    @table.renames.get(index) is some(rename) and key == (rename.old_key, rename.place)
+  }
+  claim every rename in @table.renames {
+    rename.old_key.size <= @longest_name
+      and if rename.place is :values(host) { host.size <= @longest_name }
+  }
 
 fn compile(table: Table) -> multi_search.Searcher? {
   old_keys = table.renames.map(rename => rename.old_key[..])
@@ -24,6 +34,8 @@ fn compile(table: Table) -> multi_search.Searcher? {
 
 // Returns none if the table is too large for the searcher.
 pub fn Migrator.new(take table: Table, style: CommentStyle) -> Migrator? {
+  claim if result is some(made) { made.table == old table and made.style == style }
+
   searcher = try compile(table)
   var indexes = Map<(List<u8>, Place), Size>(), longest_name = 0
   for index, rename in table.renames {
@@ -37,6 +49,8 @@ pub fn Migrator.new(take table: Table, style: CommentStyle) -> Migrator? {
 
 // Returns the name that a directive has once it's migrated.
 fn Migrator.migrated_name(self, directive: [u8]) -> [u8] {
+  claim result == plain.new_name(@table, directive)
+
   index = @indexes.get((copy directive, :directive))
     else @indexes.get((copy directive, :anywhere))
     else return directive
@@ -45,6 +59,12 @@ fn Migrator.migrated_name(self, directive: [u8]) -> [u8] {
 
 // Returns the place of a word that starts where the reader is, if a rule could name it.
 fn Migrator.place_at(self, reader: statements.Reader) -> Place? {
+  spec context = context_at(reader.style, reader.text, reader.at)
+  claim every rename in @table.renames {
+    plain.is_in_place(@table, context, rename.place)
+      == (rename.place is :anywhere or result == rename.place)
+  }
+
   if reader.part is not :body { return :directive }
 
   // Otherwise a huge directive would be read again for each of its values.
@@ -54,6 +74,17 @@ fn Migrator.place_at(self, reader: statements.Reader) -> Place? {
 
 // Returns which rename applies to a match that's a whole word, if any does.
 fn Migrator.rename_for(self, found: multi_search.Match, edit reader: statements.Reader) -> Size? {
+  spec text = old reader.text
+  proved require is_longest_match(@table, reader.text, found),
+    reader.style == @style,
+    reader.at <= found.start
+  proved require syntax.state_at(@style, reader.text, found.start).key_may_start
+  proved require syntax.is_key_end(@style, reader.text[found.end..])
+  claim reader.style == @style and reader.text == text and reader.at <= found.start
+  claim result == plain.rename_due(@table, @style, text, found.start)
+
+  proof only_longest_applies(@table, @style, reader.text, found)
+
   // A rule with no place is the only one for its key, and needs no statements to be read.
   rename = @table.renames[found.index]
   if rename.place is :anywhere { return found.index }
@@ -116,13 +147,13 @@ spec fn with_rewrites(table: Table, text: [u8], rewrites: [Rewrite]) -> [u8] {
 // Replaces each old key that's a whole word in its rule's place, outside strings and comments.
 pub fn Migrator.migrate(self, text: [u8]) -> Migration {
   // Every such key is replaced, and nothing else is.
-  claim result.text == plain.migrated(@table, @style, :start, text)
-  claim result.rewrites.is_empty() == plain.is_up_to_date(@table, @style, :start, text)
+  claim result.text == plain.migrated(@table, @style, first_context(), text)
+  claim result.rewrites.is_empty() == plain.is_up_to_date(@table, @style, first_context(), text)
 
   // No byte inside a string or a comment is changed.
   claim plain.protected_bytes(@style, :start, result.text)
       == plain.protected_bytes(@style, :start, text) by {
-    plain.keeps_protected_bytes(@table, @style, :start, text)
+    plain.keeps_protected_bytes(@table, @style, first_context(), text)
   }
 
   // Each rewrite's old key is in the original text, on the line that's reported.
@@ -162,17 +193,19 @@ pub fn Migrator.migrate(self, text: [u8]) -> Migration {
   // A key lies within one word, so if a word is a key, it's the leftmost and longest match there.
   while @next_match(text, at) is some(found) {
     invariant 0 <= at <= text.size and line_number == line_at(text, at)
-    invariant migrated + plain.migrated(@table, @style, state, text[at..])
-      == plain.migrated(@table, @style, :start, text)
-    invariant (rewrites.is_empty() and plain.is_up_to_date(@table, @style, state, text[at..]))
-      == plain.is_up_to_date(@table, @style, :start, text)
+    invariant migrated + migrated_from(@table, @style, text, at)
+      == migrated_from(@table, @style, text, 0)
+    invariant (rewrites.is_empty() and is_up_to_date_from(@table, @style, text, at))
+      == is_up_to_date_from(@table, @style, text, 0)
+    invariant reader.style == @style and reader.text == text and reader.at <= at
     invariant state == syntax.state_at(@style, text, at)
     invariant is_listed_up_to(@table, @style, text, at, rewrites, migrated)
 
-    proof lists_gap(@table, @style, text, at, found.start, rewrites, migrated)
+    proof none_due_in_gap(@table, @style, text, at, found.start)
+    proof lists_copy(@table, @style, text, at, found.start, rewrites, migrated)
     proof syntax.reads_on(@style, text, at, found.start)
     proof syntax.reads_on(@style, text, found.start, found.end)
-    proof copies_gap(@table, @style, state, text, at, found.start)
+    proof copies(@table, @style, text, at, found.start)
     gap = text[at..found.start]
     migrated.extend(gap)
     state = syntax.advance(@style, state, gap)
@@ -182,11 +215,11 @@ pub fn Migrator.migrate(self, text: [u8]) -> Migration {
     prove text[found.start..found.end] == rename.old_key
     prove rename.old_key.count(byte => byte == '\n') == 0
     prove line_number == line_at(text, found.end)
-    proof only_longest_applies(@table, @style, state, text, found)
+    proof only_longest_applies(@table, @style, text, found)
     if state.key_may_start
         and syntax.key_may_end(@style, text[found.end..])
         and @rename_for(found, edit reader) is some(rename_index) {
-      proof syntax.key_is_a_word(@style, state, rename.old_key)
+      proof replaces(@table, @style, text, found.start, rename_index)
       rewrite = Rewrite { start: found.start, line_number, rename_index }
       proof lists_key(@table, @style, text, rewrite, rewrites, migrated)
       migrated.extend(@table.renames[rename_index].new_key)
@@ -194,7 +227,7 @@ pub fn Migrator.migrate(self, text: [u8]) -> Migration {
     } else {
       proof none_due_in_word(@table, @style, text, found.start, found.end)
       proof lists_copy(@table, @style, text, found.start, found.end, rewrites, migrated)
-      proof copies_word(@table, @style, state, text, found.start, found.end)
+      proof copies(@table, @style, text, found.start, found.end)
       migrated.extend(rename.old_key)
     }
 
@@ -202,8 +235,9 @@ pub fn Migrator.migrate(self, text: [u8]) -> Migration {
     at = found.end
   }
 
-  proof copies_gap(@table, @style, state, text, at, text.size)
-  proof lists_gap(@table, @style, text, at, text.size, rewrites, migrated)
+  proof none_due_in_gap(@table, @style, text, at, text.size)
+  proof copies(@table, @style, text, at, text.size)
+  proof lists_copy(@table, @style, text, at, text.size, rewrites, migrated)
   migrated.extend(text[at..])
   Migration { text: migrated, rewrites }
 }
@@ -218,27 +252,33 @@ pub proof fn rewrites_are_outside(migrator: Migrator, text: [u8], rewrite: Rewri
   grammar.key_is_outside(migrator.style, text, rewrite.start, end)
 }
 
-// A key is rewritten at just the places where the grammar has it as a word by itself.
+// A key is rewritten at just the places where the grammar has it as a word by itself, and
+// that are in its rule's place.
 pub proof fn rewrites_bare_words(migrator: Migrator, text: [u8], at: Size, index: Size) {
   require index < migrator.table.renames.size
 
-  spec key = migrator.table.renames[index].old_key
-  claim grammar.is_bare_word(migrator.style, text, at, key)
+  spec rename = migrator.table.renames[index]
+  spec context = context_at(migrator.style, text, at)
+  claim (grammar.is_bare_word(migrator.style, text, at, rename.old_key)
+      and plain.is_in_place(migrator.table, context, rename.place))
     == any rewrite in migrator.migrate(text).rewrites {
       rewrite.start == at and rewrite.rename_index == index
     }
 
-  if at < text.size { grammar.words_agree(migrator.style, text, at, key) }
+  if at < text.size {
+    grammar.words_agree(migrator.style, text, at, rename.old_key)
+    plain.only_one_applies(migrator.table, migrator.style, context, text[at..], index)
+  }
 }
 
 pub proof fn second_run_changes_nothing(migrator: Migrator, text: [u8]) {
   spec once = migrator.migrate(text).text
   claim migrator.migrate(once).rewrites.is_empty() and migrator.migrate(once).text == once
 
-  plain.leaves_no_old_key(migrator.table, migrator.style, :start, text)
+  plain.leaves_no_old_key(migrator.table, migrator.style, first_context(), text)
 
   // With no old key left, the plain migration copies every byte.
-  plain.keeps_up_to_date_text(migrator.table, migrator.style, :start, once)
+  plain.keeps_up_to_date_text(migrator.table, migrator.style, first_context(), once)
 }
 
 // Whether an old key stands by itself on `from_line` or later.

@@ -1,7 +1,8 @@
 // What a migration does, stated a byte at a time with no searcher. Only proofs use this.
 part proofs/plain
 
-import ./renames { Table }
+import ./renames { Place, Table, overlap }
+import ./statements { Context, after_key, key_at, mark_of, next_context }
 import ./syntax { CommentStyle, Key, State, next_state }
 
 pub spec fn starts_with_word(word: [u8], style: CommentStyle, rest: [u8]) -> Bool {
@@ -15,36 +16,58 @@ pub spec fn is_key_at(key: [u8], style: CommentStyle, state: State, rest: [u8]) 
   state.key_may_start and starts_with_word(key, style, rest)
 }
 
+// The name that a directive has once it's migrated.
+pub spec fn new_name(table: Table, directive: [u8]) -> [u8] {
+  index = table.renames.find_where(rename => {
+    rename.old_key == directive and overlap(rename.place, :directive)
+  }) else return directive
+
+  table.renames[index].new_key
+}
+
+// Whether a word that starts in this context is in the place.
+pub spec fn is_in_place(table: Table, context: Context, place: Place) -> Bool {
+  match place {
+    :anywhere => true
+    :directive => context.part is not :body
+    :values(host) => context.part is :body and new_name(table, context.directive) == host
+  }
+}
+
 // Which of the table's renames applies at the start of `rest`.
-pub spec fn rename_at(table: Table, style: CommentStyle, state: State, rest: [u8]) -> Int? {
-  table.renames.find_where(rename => is_key_at(rename.old_key, style, state, rest))
+pub spec fn rename_at(table: Table, style: CommentStyle, context: Context, rest: [u8]) -> Int? {
+  table.renames.find_where(rename => {
+    is_key_at(rename.old_key, style, context.state, rest)
+      and is_in_place(table, context, rename.place)
+  })
 }
 
 // Which of the table's renames applies at this position in a whole text.
 pub spec fn rename_due(table: Table, style: CommentStyle, text: [u8], at: Int) -> Int? {
   if at < 0 or at >= text.size { return none }
-  rename_at(table, style, syntax.state_at(style, text, at), text[at..])
+  rename_at(table, style, statements.context_at(style, text, at), text[at..])
 }
 
-pub spec fn migrated(table: Table, style: CommentStyle, state: State, rest: [u8]) -> [u8] {
+pub spec fn migrated(table: Table, style: CommentStyle, context: Context, rest: [u8]) -> [u8] {
   decreases rest.size
 
   if rest.size == 0 { return [] }
-  if rename_at(table, style, state, rest) is some(index) {
+  if rename_at(table, style, context, rest) is some(index) {
     rename = table.renames[index]
-    return rename.new_key + migrated(table, style, :in_word, rest[rename.old_key.size..])
+    next = after_key(context, rename.old_key)
+    return rename.new_key + migrated(table, style, next, rest[rename.old_key.size..])
   }
 
-  [rest[0]] + migrated(table, style, next_state(style, state, rest[0]), rest[1..])
+  [rest[0]] + migrated(table, style, next_context(style, context, rest), rest[1..])
 }
 
 // Whether no rename applies anywhere in `rest`.
-pub spec fn is_up_to_date(table: Table, style: CommentStyle, state: State, rest: [u8]) -> Bool {
+pub spec fn is_up_to_date(table: Table, style: CommentStyle, context: Context, rest: [u8]) -> Bool {
   decreases rest.size
 
   if rest.size == 0 { return true }
-  rename_at(table, style, state, rest) is none
-    and is_up_to_date(table, style, next_state(style, state, rest[0]), rest[1..])
+  rename_at(table, style, context, rest) is none
+    and is_up_to_date(table, style, next_context(style, context, rest), rest[1..])
 }
 
 // The bytes of all the strings and comments in order, each with the bytes that open and close it.

@@ -60,9 +60,18 @@ data Row { rename: Rename, line_number: Int }
 
 // The rules that have been read, in order, and the first for each old key.
 type Rows { all: Map<(List<u8>, Place), Row> = Map(), firsts: Map<List<u8>, Row> = Map() }
+  claim every key, row in @all {
+    key == (row.rename.old_key, row.rename.place) and @firsts.has(row.rename.old_key)
+  }
 
 // Returns the first rule for this old key that overlaps the place.
 fn Rows.overlapping(self, key: [u8], place: Place) -> read Row? {
+  claim if result is none {
+    every _, row in @all {
+      not (row.rename.old_key == key and overlap(row.rename.place, place))
+    }
+  }
+
   if place is :anywhere { return @firsts.get(key) }
 
   // These two would overlap each other, so there's at most one.
@@ -78,6 +87,12 @@ fn Rows.add(edit self, row: Row) {
 pub fn parse(text: Str) -> Table {
   var rows = Rows {}
   for index, line in text.trim_prefix("\u{feff}").lines() {
+    invariant every key, _ in rows.all {
+      every other, _ in rows.all {
+        if key.0 == other.0 and overlap(key.1, other.1) { key == other }
+      }
+    }
+
     line_number = index + 1
     (content, _) = line.cut('#')
     if content.is_blank() { continue }

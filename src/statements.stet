@@ -59,10 +59,61 @@ table next_part(part: Part, mark: Mark) -> Part {
   _            | _                             => :body
 }
 
-// Returns the whole word that `rest` starts with, if it could be a key, and otherwise nothing.
+// The whole word that `rest` starts with, if it could be a key, and otherwise nothing.
+pub spec fn key_at(style: CommentStyle, state: State, rest: [u8]) -> [u8] {
+  size = rest.find_where(byte => not is_key_byte(byte)) else rest.size
+  if state.key_may_start and syntax.is_key_end(style, rest[size..]) { rest[..size] } else { [] }
+}
+
 fn leading_key(style: CommentStyle, state: State, rest: [u8]) -> [u8] {
+  claim result == key_at(style, state, rest)
+
   size = rest.find_where(byte => not is_key_byte(byte)) else rest.size
   if state.key_may_start and syntax.key_may_end(style, rest[size..]) { rest[..size] } else { [] }
+}
+
+// All that a reader knows between two bytes of a file.
+pub spec data Context { state: State, mark: Mark, part: Part, directive: [u8] }
+
+pub spec fn first_context() -> Context {
+  Context { state: :start, mark: :other, part: :lead, directive: [] }
+}
+
+pub spec fn mark_of(style: CommentStyle, context: Context, rest: [u8]) -> Mark {
+  if rest.size == 0 { return context.mark }
+  next_mark(style, context.state, context.mark, rest[..min(rest.size, window_size)])
+}
+
+// The context after the first byte of `rest`.
+pub spec fn next_context(style: CommentStyle, context: Context, rest: [u8]) -> Context {
+  if rest.size == 0 { return context }
+  mark = mark_of(style, context, rest)
+  part = next_part(context.part, mark)
+  begins_body = part is :body and context.part is not :body
+  Context {
+    state: next_state(style, context.state, rest[0]),
+    mark,
+    part,
+    directive: if begins_body { key_at(style, context.state, rest) } else { context.directive },
+  }
+}
+
+// The context after a key that's a whole word.
+pub spec fn after_key(context: Context, key: [u8]) -> Context {
+  directive = if context.part is :body { context.directive } else { key }
+  Context { state: :in_word, mark: :other, part: :body, directive }
+}
+
+// The context just before the byte at `at`, when the text is read from its start.
+pub spec fn context_at(style: CommentStyle, text: [u8], at: Int) -> Context {
+  decreases max(at, 0)
+  claim result.state == syntax.state_at(style, text, at)
+
+  if 0 < at <= text.size {
+    next_context(style, context_at(style, text, at - 1), text[at - 1..])
+  } else {
+    first_context()
+  }
 }
 
 // Follows the statements of one text. In a statement's body, `directive` is its directive, or is
@@ -76,14 +127,21 @@ pub type Reader {
   pub readonly part: Part = :lead,
   pub readonly directive: [u8] = [],
 }
+  claim @at <= @text.size
+  claim context_at(@style, @text, @at)
+    == Context { state: @state, mark: @mark, part: @part, directive: @directive }
 
 pub fn Reader.new(style: CommentStyle, text: [u8]) -> Reader { Reader { style, text } }
 
 // Reads on, up to the byte at `end`.
 pub fn Reader.read_to(edit self, end: Size) {
   require @at <= end <= @text.size
+  claim @at == end and @style == old @style and @text == old @text
 
   for at in @at..end {
+    invariant context_at(@style, @text, at)
+      == Context { state: @state, mark: @mark, part: @part, directive: @directive }
+
     rest = @text[at..]
     @mark = next_mark(@style, @state, @mark, rest.first_items(window_size))
     part = next_part(@part, @mark)

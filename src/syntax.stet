@@ -104,16 +104,6 @@ pub proof fn reads_on(style: CommentStyle, text: [u8], from: Int, to: Int) {
   if from < to { reads_on(style, text, from + 1, to) }
 }
 
-// A key leaves the reader in a word, whichever key it is.
-pub proof fn key_is_a_word(style: CommentStyle, from: State, key: [u8]) {
-  require key.size > 0, every byte in key { is_key_byte(byte) }
-  require not from.is_protected
-  decreases key.size
-  claim state_after(style, from, key) == :in_word
-
-  if key.size > 1 { key_is_a_word(style, :in_word, key[1..]) }
-}
-
 // Returns the state after all of `text`.
 pub fn advance(style: CommentStyle, from: State, text: [u8]) -> State {
   claim result == state_after(style, from, text)

@@ -47,20 +47,6 @@ proof fn lists_copy(
   claim is_listed_up_to(table, style, text, to, rewrites, migrated + text[from..to])
 }
 
-proof fn lists_gap(
-  table: Table,
-  style: CommentStyle,
-  text: [u8],
-  from: Int,
-  to: Int,
-  rewrites: [Rewrite],
-  migrated: [u8],
-) {
-  require is_listed_up_to(table, style, text, from, rewrites, migrated), from <= to <= text.size
-  require has_no_match(table, text, from, to)
-  claim is_listed_up_to(table, style, text, to, rewrites, migrated + text[from..to])
-}
-
 proof fn lists_key(
   table: Table,
   style: CommentStyle,

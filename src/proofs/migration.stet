@@ -23,65 +23,81 @@ spec fn is_longest_match(table: Table, text: [u8], found: multi_search.Match) ->
     }
 }
 
-// Between matches, the plain migration copies the text.
-proof fn copies_gap(
-  table: Table,
-  style: CommentStyle,
-  state: State,
-  text: [u8],
-  from: Int,
-  to: Int,
-) {
-  require 0 <= from <= to <= text.size, has_no_match(table, text, from, to)
+// What the plain migration makes of the text from `at` on.
+spec fn migrated_from(table: Table, style: CommentStyle, text: [u8], at: Int) -> [u8] {
+  if 0 <= at <= text.size {
+    plain.migrated(table, style, context_at(style, text, at), text[at..])
+  } else {
+    []
+  }
+}
+
+spec fn is_up_to_date_from(table: Table, style: CommentStyle, text: [u8], at: Int) -> Bool {
+  0 <= at <= text.size
+    and plain.is_up_to_date(table, style, context_at(style, text, at), text[at..])
+}
+
+// Where no rename is due, the plain migration copies the text.
+proof fn copies(table: Table, style: CommentStyle, text: [u8], from: Int, to: Int) {
+  require 0 <= from <= to <= text.size
+  require every at in from..to { plain.rename_due(table, style, text, at) is none }
   decreases to - from
 
-  spec after = syntax.state_after(style, state, text[from..to])
-  claim plain.migrated(table, style, state, text[from..])
-    == text[from..to] + plain.migrated(table, style, after, text[to..])
-  claim plain.is_up_to_date(table, style, state, text[from..])
-    == plain.is_up_to_date(table, style, after, text[to..])
+  claim migrated_from(table, style, text, from)
+    == text[from..to] + migrated_from(table, style, text, to)
+  claim is_up_to_date_from(table, style, text, from) == is_up_to_date_from(table, style, text, to)
 
   if from < to {
-    copies_gap(table, style, syntax.next_state(style, state, text[from]), text, from + 1, to)
+    prove plain.rename_due(table, style, text, from) is none
+    copies(table, style, text, from + 1, to)
   }
+}
+
+proof fn none_due_in_gap(table: Table, style: CommentStyle, text: [u8], from: Int, to: Int) {
+  require 0 <= from <= to <= text.size, has_no_match(table, text, from, to)
+  claim every at in from..to { plain.rename_due(table, style, text, at) is none }
+}
+
+proof fn stays_in_word(style: CommentStyle, text: [u8], from: Int, to: Int) {
+  spec context = context_at(style, text, from)
+
+  require 0 <= from <= to <= text.size, every at in from..to { syntax.is_key_byte(text[at]) }
+  require context == statements.after_key(context, [])
+  decreases to - from
+
+  claim context_at(style, text, to) == context
+
+  if from < to { stays_in_word(style, text, from, to - 1) }
+}
+
+// Where a rename is due, the plain migration makes it, and goes on after the old key.
+proof fn replaces(table: Table, style: CommentStyle, text: [u8], at: Int, index: Int) {
+  require plain.rename_due(table, style, text, at) == index
+
+  spec rename = table.renames[index]
+  spec end = at + rename.old_key.size
+  claim migrated_from(table, style, text, at)
+    == rename.new_key + migrated_from(table, style, text, end)
+  claim not is_up_to_date_from(table, style, text, at)
+
+  plain.enters_key(style, context_at(style, text, at), rename.old_key, text[at..])
+  stays_in_word(style, text, at + 1, end)
 }
 
 // A shorter match is followed by a byte of the longest one, so only the longest can be a key.
 proof fn only_longest_applies(
   table: Table,
   style: CommentStyle,
-  state: State,
   text: [u8],
   found: multi_search.Match,
 ) {
   require is_longest_match(table, text, found)
 
-  spec is_key = state.key_may_start and syntax.is_key_end(style, text[found.end..])
-  claim plain.rename_at(table, style, state, text[found.start..])
-    == if is_key { some(found.index) } else { none }
-}
-
-// No key starts in the middle of a word, so the plain migration copies a match that isn't a key.
-proof fn copies_word(
-  table: Table,
-  style: CommentStyle,
-  state: State,
-  text: [u8],
-  from: Int,
-  to: Int,
-) {
-  require 0 <= from < to <= text.size, every at in from..to { syntax.is_key_byte(text[at]) }
-  require plain.rename_at(table, style, state, text[from..]) is none
-  decreases to - from
-
-  spec after = syntax.state_after(style, state, text[from..to])
-  claim plain.migrated(table, style, state, text[from..])
-    == text[from..to] + plain.migrated(table, style, after, text[to..])
-  claim plain.is_up_to_date(table, style, state, text[from..])
-    == plain.is_up_to_date(table, style, after, text[to..])
-
-  spec next = syntax.next_state(style, state, text[from])
-  if from + 1 < to { copies_word(table, style, next, text, from + 1, to) }
+  spec is_word = syntax.state_at(style, text, found.start).key_may_start
+    and syntax.is_key_end(style, text[found.end..])
+  claim if plain.rename_due(table, style, text, found.start) is some(index) {
+    is_word and table.renames[index].old_key == table.renames[found.index].old_key
+  }
 }
 
 // A shorter match is followed by a byte of the longest one, and a later one follows such a byte.

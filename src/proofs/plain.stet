@@ -9,90 +9,242 @@ proof fn key_is_unprotected(style: CommentStyle, state: State, key: [u8], rest: 
   if key.size > 1 { key_is_unprotected(style, :in_word, key[1..], rest) }
 }
 
-// A word that's been entered is copied to its end, so it can't turn into a key.
-proof fn keeps_word(table: Table, style: CommentStyle, word: [u8], rest: [u8]) {
-  require every byte in word { syntax.is_key_byte(byte) }
-  require starts_with_word(word, style, migrated(table, style, :in_word, rest))
-  decreases word.size
-  claim starts_with_word(word, style, rest)
-
-  if word.size > 0 { keeps_word(table, style, word[1..], rest[1..]) }
+// `key_at` finds a key just where it's a whole word.
+pub proof fn finds_key(style: CommentStyle, state: State, key: [u8], rest: [u8]) {
+  require key.size > 0, every byte in key { syntax.is_key_byte(byte) }
+  claim (key_at(style, state, rest) == key) == is_key_at(key, style, state, rest)
 }
 
-// Copying a byte at which no key started doesn't start one in the output.
-proof fn copied_byte_starts_no_key(table: Table, style: CommentStyle, state: State, rest: [u8]) {
-  require rest.size > 0, rename_at(table, style, state, rest) is none
+// No other rename has the same old key and applies in the same context.
+pub proof fn only_one_applies(
+  table: Table,
+  style: CommentStyle,
+  context: Context,
+  rest: [u8],
+  index: Int,
+) {
+  require 0 <= index < table.renames.size
 
-  spec output = migrated(table, style, state, rest)
-  claim rename_at(table, style, state, output) is none
+  spec rename = table.renames[index]
+  claim (rename_at(table, style, context, rest) == index)
+    == (is_key_at(rename.old_key, style, context.state, rest)
+      and is_in_place(table, context, rename.place))
 
-  if rename_at(table, style, state, output) is some(index) {
-    spec key = table.renames[index].old_key
-    keeps_word(table, style, key[1..], rest[1..])
+  finds_key(style, context.state, rename.old_key, rest)
+  if rename_at(table, style, context, rest) is some(other) {
+    finds_key(style, context.state, table.renames[other].old_key, rest)
   }
+}
+
+// The context that a second run has, where the first had this one.
+pub spec fn renamed(table: Table, context: Context) -> Context {
+  Context { ..context, directive: new_name(table, context.directive) }
+}
+
+// A directive's new name isn't renamed again, so its values stay in the same place.
+proof fn keeps_places(table: Table, context: Context) {
+  claim every rename in table.renames {
+    is_in_place(table, renamed(table, context), rename.place)
+      == is_in_place(table, context, rename.place)
+  }
+
+  spec name = new_name(table, context.directive)
+  prove new_name(table, name) == name
+}
+
+// Whether two texts are the same for `size` bytes, or until each has a key's byte.
+spec fn start_alike(a: [u8], b: [u8], size: Int) -> Bool {
+  decreases max(size, 0)
+
+  if size <= 0 { return true }
+  if a.size == 0 or b.size == 0 { return a.size == b.size }
+  if syntax.is_key_byte(a[0]) { return syntax.is_key_byte(b[0]) }
+  a[0] == b[0] and start_alike(a[1..], b[1..], size - 1)
+}
+
+proof fn keeps_start(table: Table, style: CommentStyle, context: Context, rest: [u8], size: Int) {
+  decreases rest.size
+  claim start_alike(rest, migrated(table, style, context, rest), size)
+
+  if rest.size > 0 and not syntax.is_key_byte(rest[0]) {
+    prove rename_at(table, style, context, rest) is none
+    keeps_start(table, style, next_context(style, context, rest), rest[1..], size - 1)
+  }
+}
+
+// Neither a mark nor the end of a key depends on which key comes next.
+proof fn read_alike(style: CommentStyle, context: Context, a: [u8], b: [u8]) {
+  require start_alike(a, b, 4)
+  claim mark_of(style, context, a) == mark_of(style, context, b)
+  claim if a.size == 0 or not syntax.is_key_byte(a[0]) {
+    syntax.is_key_end(style, a) == syntax.is_key_end(style, b)
+  }
+}
+
+// A word that's been entered is copied to its end, so it can't turn into another.
+proof fn keeps_word(table: Table, style: CommentStyle, context: Context, word: [u8], rest: [u8]) {
+  require every byte in word { syntax.is_key_byte(byte) }, context.state == :in_word
+  decreases word.size
+
+  spec output = migrated(table, style, context, rest)
+  claim starts_with_word(word, style, output) == starts_with_word(word, style, rest)
+
+  prove rename_at(table, style, context, rest) is none
+  if word.size == 0 {
+    keeps_start(table, style, context, rest, 4)
+    read_alike(style, context, rest, output)
+  } else if rest.size > 0 and rest[0] == word[0] {
+    keeps_word(table, style, next_context(style, context, rest), word[1..], rest[1..])
+  }
+}
+
+// Where a byte is copied, the output starts with the same key as the input, or with none.
+proof fn keeps_key(table: Table, style: CommentStyle, context: Context, rest: [u8]) {
+  require rest.size > 0, rename_at(table, style, context, rest) is none
+
+  spec before = key_at(style, context.state, rest)
+  spec after = key_at(style, context.state, migrated(table, style, context, rest))
+  claim before == after
+
+  spec key = if before.size > 0 { before } else { after }
+  if key.size > 0 {
+    finds_key(style, context.state, key, rest)
+    finds_key(style, context.state, key, migrated(table, style, context, rest))
+    keeps_word(table, style, next_context(style, context, rest), key[1..], rest[1..])
+  }
+}
+
+// A second run reads a copied byte as the first did, and has nothing to rewrite there either.
+proof fn copied_byte_reads_alike(table: Table, style: CommentStyle, context: Context, rest: [u8]) {
+  require rest.size > 0, rename_at(table, style, context, rest) is none
+
+  spec output = migrated(table, style, context, rest)
+  claim rename_at(table, style, renamed(table, context), output) is none
+  claim next_context(style, renamed(table, context), output)
+    == renamed(table, next_context(style, context, rest))
+
+  keeps_key(table, style, context, rest)
+  keeps_places(table, context)
+  keeps_start(table, style, context, rest, 4)
+  read_alike(style, context, rest, output)
+  if rename_at(table, style, renamed(table, context), output) is some(index) {
+    finds_key(style, context.state, table.renames[index].old_key, rest)
+    finds_key(style, context.state, table.renames[index].old_key, output)
+  }
+
+  spec key = key_at(style, context.state, rest)
+  if key.size > 0 { finds_key(style, context.state, key, rest) }
+  prove if context.part is not :body { new_name(table, key) == key }
+}
+
+// A key's first byte leaves the reader as the whole key does.
+pub proof fn enters_key(style: CommentStyle, context: Context, key: [u8], rest: [u8]) {
+  require key.size > 0, every byte in key { syntax.is_key_byte(byte) }
+  require is_key_at(key, style, context.state, rest)
+  claim next_context(style, context, rest) == after_key(context, key)
+
+  finds_key(style, context.state, key, rest)
 }
 
 proof fn word_is_up_to_date(
   table: Table,
   style: CommentStyle,
-  state: State,
+  context: Context,
   word: [u8],
   rest: [u8],
 ) {
-  require word.size > 0, every byte in word { syntax.is_key_byte(byte) }, not state.is_protected
-  require rename_at(table, style, state, word + rest) is none
+  require every byte in word { syntax.is_key_byte(byte) }, context == after_key(context, [])
   decreases word.size
-  claim is_up_to_date(table, style, state, word + rest)
-    == is_up_to_date(table, style, :in_word, rest)
+  claim is_up_to_date(table, style, context, word + rest)
+    == is_up_to_date(table, style, context, rest)
 
-  if word.size > 1 { word_is_up_to_date(table, style, :in_word, word[1..], rest) }
+  if word.size > 0 { word_is_up_to_date(table, style, context, word[1..], rest) }
 }
 
-pub proof fn keeps_protected_bytes(table: Table, style: CommentStyle, state: State, rest: [u8]) {
+// The replacement is still a whole word in the same place. Since the table has no chain there, it
+// isn't replaced again.
+proof fn replacement_is_up_to_date(
+  table: Table,
+  style: CommentStyle,
+  context: Context,
+  index: Int,
+  rest: [u8],
+) {
+  require 0 <= index < table.renames.size,
+    context.state.key_may_start,
+    syntax.is_key_end(style, rest)
+  require is_in_place(table, context, table.renames[index].place)
+
+  spec rename = table.renames[index]
+  spec next = renamed(table, after_key(context, rename.old_key))
+  claim is_up_to_date(table, style, renamed(table, context), rename.new_key + rest)
+    == is_up_to_date(table, style, next, rest)
+
+  spec output = rename.new_key + rest
+  keeps_places(table, context)
+  finds_key(style, context.state, rename.new_key, output)
+  if rename_at(table, style, renamed(table, context), output) is some(other) {
+    finds_key(style, context.state, table.renames[other].old_key, output)
+  }
+
+  prove rename_at(table, style, renamed(table, context), output) is none
+  enters_key(style, renamed(table, context), rename.new_key, output)
+  prove after_key(renamed(table, context), rename.new_key) == next
+  word_is_up_to_date(table, style, next, rename.new_key[1..], rest)
+}
+
+pub proof fn keeps_protected_bytes(
+  table: Table,
+  style: CommentStyle,
+  context: Context,
+  rest: [u8],
+) {
   decreases rest.size
-  claim protected_bytes(style, state, migrated(table, style, state, rest))
-    == protected_bytes(style, state, rest)
+  claim protected_bytes(style, context.state, migrated(table, style, context, rest))
+    == protected_bytes(style, context.state, rest)
 
   if rest.size == 0 { return }
-  if rename_at(table, style, state, rest) is some(index) {
+  if rename_at(table, style, context, rest) is some(index) {
     spec rename = table.renames[index]
     spec after = rest[rename.old_key.size..]
-    key_is_unprotected(style, state, rename.old_key, after)
-    key_is_unprotected(style, state, rename.new_key, migrated(table, style, :in_word, after))
-    keeps_protected_bytes(table, style, :in_word, after)
+    spec next = after_key(context, rename.old_key)
+    key_is_unprotected(style, context.state, rename.old_key, after)
+    key_is_unprotected(style, context.state, rename.new_key, migrated(table, style, next, after))
+    keeps_protected_bytes(table, style, next, after)
   } else {
-    spec next = next_state(style, state, rest[0])
-    keeps_protected_bytes(table, style, next, rest[1..])
+    keeps_protected_bytes(table, style, next_context(style, context, rest), rest[1..])
   }
 }
 
-pub proof fn leaves_no_old_key(table: Table, style: CommentStyle, state: State, rest: [u8]) {
+pub proof fn leaves_no_old_key(table: Table, style: CommentStyle, context: Context, rest: [u8]) {
   decreases rest.size
-  claim is_up_to_date(table, style, state, migrated(table, style, state, rest))
+  claim is_up_to_date(table, style, renamed(table, context), migrated(table, style, context, rest))
 
   if rest.size == 0 { return }
-  if rename_at(table, style, state, rest) is some(index) {
+  if rename_at(table, style, context, rest) is some(index) {
     spec rename = table.renames[index]
     spec after = rest[rename.old_key.size..]
-    spec output = migrated(table, style, :in_word, after)
-
-    // The replacement is still a whole word, and since the table has no chain, it's not an old key.
-    prove rename_at(table, style, state, rename.new_key + output) is none
-    word_is_up_to_date(table, style, state, rename.new_key, output)
-    leaves_no_old_key(table, style, :in_word, after)
+    spec next = after_key(context, rename.old_key)
+    keeps_word(table, style, next, [], after)
+    replacement_is_up_to_date(table, style, context, index, migrated(table, style, next, after))
+    leaves_no_old_key(table, style, next, after)
   } else {
-    spec next = next_state(style, state, rest[0])
-    copied_byte_starts_no_key(table, style, state, rest)
-    leaves_no_old_key(table, style, next, rest[1..])
+    copied_byte_reads_alike(table, style, context, rest)
+    leaves_no_old_key(table, style, next_context(style, context, rest), rest[1..])
   }
 }
 
-pub proof fn keeps_up_to_date_text(table: Table, style: CommentStyle, state: State, rest: [u8]) {
-  require is_up_to_date(table, style, state, rest)
+pub proof fn keeps_up_to_date_text(
+  table: Table,
+  style: CommentStyle,
+  context: Context,
+  rest: [u8],
+) {
+  require is_up_to_date(table, style, context, rest)
   decreases rest.size
-  claim migrated(table, style, state, rest) == rest
+  claim migrated(table, style, context, rest) == rest
 
   if rest.size > 0 {
-    keeps_up_to_date_text(table, style, next_state(style, state, rest[0]), rest[1..])
+    keeps_up_to_date_text(table, style, next_context(style, context, rest), rest[1..])
   }
 }
