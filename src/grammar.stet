@@ -1,9 +1,11 @@
-// Where a file's strings, comments and words are, stated a whole one at a time.
-// Only proofs use this. It shares nothing with the table of states in syntax.stet, so that a slip
-// in either is found by the proof that they agree.
-part proofs/grammar
+// Where a file's strings, comments, words and statements are, stated a whole one at a time.
+// Only proofs use this. It shares nothing with the readers in syntax.stet and statements.stet, so
+// that a slip on either side is found by the proof that they agree.
+part proofs/grammar, proofs/places
 
 import ./plain
+import ./renames { Place, Table }
+import ./statements { context_at }
 import ./syntax { CommentStyle, state_at }
 
 // A string or a comment. Its opening mark is `start..contents`. `end` is just past its closing
@@ -143,6 +145,94 @@ pub spec fn is_bare_word(style: CommentStyle, text: [u8], at: Int, key: [u8]) ->
     and region_at(style, text, at) is none
     and not is_joined_before(style, text, at)
     and not is_joined_after(style, text, at + key.size)
+}
+
+spec fn is_space_at(text: [u8], at: Int) -> Bool {
+  text.get(at) is some(byte) and byte is ' ' | '\t' | '\n' | '\r' | 0x0c
+}
+
+// Whether `at` has a backslash that ends a line.
+spec fn continues_at(text: [u8], at: Int) -> Bool {
+  has_at(text, at, '\\')
+    and (has_at(text, at + 1, '\n') or (has_at(text, at + 1, '\r') and has_at(text, at + 2, '\n')))
+}
+
+spec fn ends_statement(style: CommentStyle, text: [u8], at: Int) -> Bool {
+  // Of a string's or a comment's bytes, only the LF that closes a line comment does.
+  if region_at(style, text, at) is some(region) {
+    return not region.must_close and has_at(text, at, '\n')
+  }
+
+  if has_at(text, at, '\n') {
+    not continues_at(text, if has_at(text, at - 1, '\r') { at - 2 } else { at - 1 })
+  } else if has_at(text, at, '{') {
+    is_space_at(text, at - 1) or is_space_at(text, at + 1) or continues_at(text, at + 1)
+  } else {
+    has_at(text, at, ';')
+  }
+}
+
+// Where the statement starts that `at` is in.
+spec fn statement_start(style: CommentStyle, text: [u8], at: Int) -> Int {
+  decreases max(at, 0)
+  claim result <= at
+
+  if at <= body_start(text) or ends_statement(style, text, at - 1) {
+    at
+  } else {
+    statement_start(style, text, at - 1)
+  }
+}
+
+// Whether the byte at `at` belongs to a comment, or to the mark that opens one.
+spec fn is_in_comment(style: CommentStyle, text: [u8], at: Int) -> Bool {
+  found =
+    region_at(style, text, at) else region_at(style, text, at + 1) else region_from(style, text, at)
+  found is some(region) and not is_string(text, region)
+}
+
+// Where the white space, comments and `}` that start at `from` end.
+spec fn lead_end(style: CommentStyle, text: [u8], from: Int) -> Int {
+  decreases max(text.size - from, 0)
+  claim result >= from
+
+  is_skipped = is_space_at(text, from)
+    or continues_at(text, from)
+    or has_at(text, from, '}')
+    or is_in_comment(style, text, from)
+  if from < text.size and is_skipped { lead_end(style, text, from + 1) } else { from }
+}
+
+// Where the statement that `at` is in has its directive, if a whole word is there.
+spec fn directive_start(style: CommentStyle, text: [u8], at: Int) -> Int {
+  start = lead_end(style, text, statement_start(style, text, at))
+  if not has_at(text, start, '<') { return start }
+  if has_at(text, start + 1, '/') { start + 2 } else { start + 1 }
+}
+
+// Whether the word at `at` is `host`, or is a directive that the table renames to that.
+spec fn is_host_at(table: Table, style: CommentStyle, text: [u8], at: Int, host: [u8]) -> Bool {
+  is_bare_word(style, text, at, host) or any rename in table.renames {
+    rename.place is :anywhere | :directive
+      and rename.new_key == host
+      and is_bare_word(style, text, at, rename.old_key)
+  }
+}
+
+// Whether a whole word that starts at `at` is in the place.
+pub spec fn is_in_place(
+  table: Table,
+  style: CommentStyle,
+  text: [u8],
+  at: Int,
+  place: Place,
+) -> Bool {
+  start = directive_start(style, text, at)
+  match place {
+    :anywhere => true
+    :directive => at == start
+    :values(host) => at > start and is_host_at(table, style, text, start, host)
+  }
 }
 
 // Whether `key` is at `at`, and might be a whole word if the quotes before it paired up another

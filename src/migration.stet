@@ -258,16 +258,22 @@ pub proof fn rewrites_bare_words(migrator: Migrator, text: [u8], at: Size, index
   require index < migrator.table.renames.size
 
   spec rename = migrator.table.renames[index]
-  spec context = context_at(migrator.style, text, at)
   claim (grammar.is_bare_word(migrator.style, text, at, rename.old_key)
-      and plain.is_in_place(migrator.table, context, rename.place))
+      and grammar.is_in_place(migrator.table, migrator.style, text, at, rename.place))
     == any rewrite in migrator.migrate(text).rewrites {
       rewrite.start == at and rewrite.rename_index == index
     }
 
   if at < text.size {
     grammar.words_agree(migrator.style, text, at, rename.old_key)
-    plain.only_one_applies(migrator.table, migrator.style, context, text[at..], index)
+    grammar.places_agree(migrator.table, migrator.style, text, at, index)
+    plain.only_one_applies(
+      migrator.table,
+      migrator.style,
+      context_at(migrator.style, text, at),
+      text[at..],
+      index,
+    )
   }
 }
 
