@@ -47,10 +47,7 @@ proof fn copies(table: Table, style: CommentStyle, text: [u8], from: Int, to: In
     == text[from..to] + migrated_from(table, style, text, to)
   claim is_up_to_date_from(table, style, text, from) == is_up_to_date_from(table, style, text, to)
 
-  if from < to {
-    prove plain.rename_due(table, style, text, from) is none
-    copies(table, style, text, from + 1, to)
-  }
+  if from < to { copies(table, style, text, from + 1, to) }
 }
 
 proof fn none_due_in_gap(table: Table, style: CommentStyle, text: [u8], from: Int, to: Int) {

@@ -40,9 +40,7 @@ proof fn leads_agree(style: CommentStyle, text: [u8], at: Int) {
   claim (mark is :angle) == (lead_end(style, text, at) == at and has_at(text, at, '<'))
 
   ends_agree(style, text, at)
-  joiners_agree(style, text, at)
   reader_agrees(style, text, at)
-  reader_agrees(style, text, at + 1)
 }
 
 // Whether what the reader knows at `at` fits where the grammar has that statement's directive.
@@ -67,7 +65,6 @@ proof fn reads_statement_byte(style: CommentStyle, text: [u8], at: Int) {
 
   ends_agree(style, text, at)
   if ends_statement(style, text, at) { return }
-  prove statement_start(style, text, at + 1) == statement_start(style, text, at)
   if context_at(style, text, at).part is :lead { leads_agree(style, text, at) }
 }
 
@@ -79,19 +76,15 @@ proof fn reads_statements(style: CommentStyle, text: [u8], at: Int) {
   if at > body_start(text) {
     reads_statements(style, text, at - 1)
     reads_statement_byte(style, text, at - 1)
-  } else if at == 3 {
-    prove context_at(style, text, 1).part is :lead and state_at(style, text, 1) is :in_bom_1
-    prove context_at(style, text, 2).part is :lead and state_at(style, text, 2) is :in_bom_2
   }
 }
 
-proof fn is_key_at_start(style: CommentStyle, text: [u8], at: Int, key: [u8]) {
+proof fn keys_agree(style: CommentStyle, text: [u8], at: Int, key: [u8]) {
   require 0 <= at < text.size, key.size > 0, every byte in key { syntax.is_key_byte(byte) }
   claim is_bare_word(style, text, at, key)
     == (statements.key_at(style, state_at(style, text, at), text[at..]) == key)
 
   words_agree(style, text, at, key)
-  plain.finds_key(style, state_at(style, text, at), key, text[at..])
 }
 
 proof fn hosts_agree(
@@ -108,12 +101,7 @@ proof fn hosts_agree(
   spec directive = statements.key_at(style, state_at(style, text, at), text[at..])
   claim is_host_at(table, style, text, at, host) == (plain.new_name(table, directive) == host)
 
-  is_key_at_start(style, text, at, host)
-  prove every rename in table.renames {
-    is_bare_word(style, text, at, rename.old_key) == (directive == rename.old_key)
-  } by {
-    is_key_at_start(style, text, at, rename.old_key)
-  }
+  keys_agree(style, text, at, host)
 }
 
 pub proof fn places_agree(table: Table, style: CommentStyle, text: [u8], at: Int, index: Int) {
@@ -126,11 +114,8 @@ pub proof fn places_agree(table: Table, style: CommentStyle, text: [u8], at: Int
   }
 
   if not is_bare_word(style, text, at, rename.old_key) { return }
-  prove syntax.is_key_byte(text[at])
   reads_statements(style, text, at)
-  reader_agrees(style, text, at)
   key_is_outside(style, text, at, at + 1)
-  prove lead_end(style, text, at) == at
 
   spec start = directive_start(style, text, at)
   if start < at and rename.place is :values(host) {

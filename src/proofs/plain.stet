@@ -10,7 +10,7 @@ proof fn key_is_unprotected(style: CommentStyle, state: State, key: [u8], rest: 
 }
 
 // `key_at` finds a key just where it's a whole word.
-pub proof fn finds_key(style: CommentStyle, state: State, key: [u8], rest: [u8]) {
+proof fn finds_key(style: CommentStyle, state: State, key: [u8], rest: [u8]) {
   require key.size > 0, every byte in key { syntax.is_key_byte(byte) }
   claim (key_at(style, state, rest) == key) == is_key_at(key, style, state, rest)
 }
@@ -29,15 +29,10 @@ pub proof fn only_one_applies(
   claim (rename_at(table, style, context, rest) == index)
     == (is_key_at(rename.old_key, style, context.state, rest)
       and is_in_place(table, context, rename.place))
-
-  finds_key(style, context.state, rename.old_key, rest)
-  if rename_at(table, style, context, rest) is some(other) {
-    finds_key(style, context.state, table.renames[other].old_key, rest)
-  }
 }
 
 // The context that a second run has, where the first had this one.
-pub spec fn renamed(table: Table, context: Context) -> Context {
+spec fn renamed(table: Table, context: Context) -> Context {
   Context { ..context, directive: new_name(table, context.directive) }
 }
 
@@ -47,9 +42,6 @@ proof fn keeps_places(table: Table, context: Context) {
     is_in_place(table, renamed(table, context), rename.place)
       == is_in_place(table, context, rename.place)
   }
-
-  spec name = new_name(table, context.directive)
-  prove new_name(table, name) == name
 }
 
 // Whether two texts are the same for `size` bytes, or until each has a key's byte.
@@ -67,7 +59,6 @@ proof fn keeps_start(table: Table, style: CommentStyle, context: Context, rest: 
   claim start_alike(rest, migrated(table, style, context, rest), size)
 
   if rest.size > 0 and not syntax.is_key_byte(rest[0]) {
-    prove rename_at(table, style, context, rest) is none
     keeps_start(table, style, next_context(style, context, rest), rest[1..], size - 1)
   }
 }
@@ -89,11 +80,7 @@ proof fn keeps_word(table: Table, style: CommentStyle, context: Context, word: [
   spec output = migrated(table, style, context, rest)
   claim starts_with_word(word, style, output) == starts_with_word(word, style, rest)
 
-  prove rename_at(table, style, context, rest) is none
-  if word.size == 0 {
-    keeps_start(table, style, context, rest, 4)
-    read_alike(style, context, rest, output)
-  } else if rest.size > 0 and rest[0] == word[0] {
+  if word.size > 0 and rest.size > 0 and rest[0] == word[0] {
     keeps_word(table, style, next_context(style, context, rest), word[1..], rest[1..])
   }
 }
@@ -127,14 +114,6 @@ proof fn copied_byte_reads_alike(table: Table, style: CommentStyle, context: Con
   keeps_places(table, context)
   keeps_start(table, style, context, rest, 4)
   read_alike(style, context, rest, output)
-  if rename_at(table, style, renamed(table, context), output) is some(index) {
-    finds_key(style, context.state, table.renames[index].old_key, rest)
-    finds_key(style, context.state, table.renames[index].old_key, output)
-  }
-
-  spec key = key_at(style, context.state, rest)
-  if key.size > 0 { finds_key(style, context.state, key, rest) }
-  prove if context.part is not :body { new_name(table, key) == key }
 }
 
 // A key's first byte leaves the reader as the whole key does.
@@ -142,8 +121,6 @@ pub proof fn enters_key(style: CommentStyle, context: Context, key: [u8], rest: 
   require key.size > 0, every byte in key { syntax.is_key_byte(byte) }
   require is_key_at(key, style, context.state, rest)
   claim next_context(style, context, rest) == after_key(context, key)
-
-  finds_key(style, context.state, key, rest)
 }
 
 proof fn word_is_up_to_date(
@@ -182,14 +159,11 @@ proof fn replacement_is_up_to_date(
 
   spec output = rename.new_key + rest
   keeps_places(table, context)
-  finds_key(style, context.state, rename.new_key, output)
   if rename_at(table, style, renamed(table, context), output) is some(other) {
     finds_key(style, context.state, table.renames[other].old_key, output)
   }
 
-  prove rename_at(table, style, renamed(table, context), output) is none
   enters_key(style, renamed(table, context), rename.new_key, output)
-  prove after_key(renamed(table, context), rename.new_key) == next
   word_is_up_to_date(table, style, next, rename.new_key[1..], rest)
 }
 
@@ -225,7 +199,6 @@ pub proof fn leaves_no_old_key(table: Table, style: CommentStyle, context: Conte
     spec rename = table.renames[index]
     spec after = rest[rename.old_key.size..]
     spec next = after_key(context, rename.old_key)
-    keeps_word(table, style, next, [], after)
     replacement_is_up_to_date(table, style, context, index, migrated(table, style, next, after))
     leaves_no_old_key(table, style, next, after)
   } else {
