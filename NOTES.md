@@ -1,7 +1,7 @@
 # Notes
 
 ## Open questions about the spec
-None.
+- With `--ignore-case`, should a rule that changes only case, such as `keepalive KeepAlive`, be allowed, to even out the spellings? For now it's refused as a cycle, since its replacement is its own old key in another case, and each later run would rewrite it again (rules 2 and 14). It still works without the option.
 
 ## Rules that must always hold
 1. No byte inside a quoted string or a comment is ever changed.
@@ -9,7 +9,7 @@ None.
 3. Every reported line number is the line of the match in the original file.
 4. A file with no rewrites is never written, and without `--write` no file is.
 5. The backup of a rewritten file always exists before the original is replaced, and holds the bytes that were migrated.
-6. A table is refused if rules that overlap have the same old key, or form a chain or a cycle. So is one that renames a HOST by a rule with no place or `as directive`.
+6. A table is refused if rules that overlap have the same old key, or form a chain or a cycle. So is one that renames a HOST by a rule with no place or `as directive`. With `--ignore-case`, keys and HOSTs that differ only in case are the same here too.
 7. No backup is ever overwritten or migrated.
 8. The report lists each rewrite of each file that's migrated, once and in order, and nothing else.
 9. A file that ends inside a string or a block comment is never rewritten, nor is one with a key that's in doubt.
@@ -17,6 +17,8 @@ None.
 11. A refused file is never written.
 12. A run that exits with 0, 1 or 2 names every file that it rewrote, if standard error can be written.
 13. A rule with a place rewrites its key everywhere in that place, and nowhere else. A rule with no place rewrites it wherever it's a whole word.
+14. With `--ignore-case`, a key that would be rewritten as the table spells it is rewritten in any other case too. Without it, case matters everywhere.
+15. The report spells each old word as the file did, and a replacement is written as the table spells it.
 
 ## Other rules that a user would notice
 - If a file ends inside a string or a block comment, and has an old key standing by itself anywhere, even out of its place, it's left alone and counts as an error. The line that's named is where the last string opened, so the stray quote may be earlier.
@@ -30,7 +32,8 @@ None.
 - Lines end at LF. Line endings, a UTF-8 byte-order mark and bytes that aren't UTF-8 are kept. A file with a NUL byte is binary, and that includes UTF-16. Any other file has to fit in memory, or the run stops there.
 - Two old keys may have the same replacement. A key that maps to itself is a cycle. An empty table rewrites nothing.
 - A table's lines are checked in order, each for its form, then its keys and then a repeat. Chains and cycles come next, and a renamed HOST last.
-- The chain that's shown goes from each rule to the first one that overlaps it and renames its replacement. It's called a cycle if it comes back to a key.
+- The chain that's shown goes from each rule to the first one that overlaps it and renames its replacement. It's called a cycle if it comes back to a key, which with `--ignore-case` may be in another case.
+- A table's error spells each key and HOST as the table does. A chain has its first old key and then each replacement, so with `--ignore-case`, `a B` and `b c` give `a -> B -> c`.
 - In a statement, white space is a space, a tab, LF, CR or a form feed. A comment or a string beside a `{` isn't white space.
 - A backslash doesn't escape a `;` or a `{`. The last backslash on a line continues it even if it follows another, and doesn't if a space follows it.
 - A directive has to follow its `<` or `</` directly. A statement that begins with a string or a path, such as `"ssl" on` or `ssl/a on`, has no directive and no values.
