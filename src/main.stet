@@ -64,6 +64,9 @@ const piece_size = 1 << 20
 // Why a table or a file was refused, as a message for the operator.
 data Refusal { message: Text }
 
+// A file's rewrites, and the text that they were found in. A file that's skipped has neither.
+data Findings { original: List<u8> = [], rewrites: List<Rewrite> = [] }
+
 type Totals { rewrites: Int = 0, files: Int = 0, failures: Int = 0 }
 
 fn warn(message: Str) {
@@ -130,25 +133,28 @@ fn migrate_file(
   entry: io.WalkEntry,
   write: Bool,
   long_strings: Bool,
-) -> List<Rewrite> {
+) -> Findings {
   // Backups, binaries and things that aren't regular files have no rewrites. Any other file either
   // fails or has all of those that `migrate` finds, with or without --write.
   spec is_read = entry.stat.kind is :file and not backups.is_backup_name(entry.name)
-  claim if succeeds and not is_read { result.is_empty() }
+  claim if succeeds and not is_read { result.rewrites.is_empty() }
   claim if succeeds and is_read {
-    any has_nul(from, _) returned true { top.inside(entry.name) == from and result.is_empty() }
+    any has_nul(from, _) returned true {
+      top.inside(entry.name) == from and result.rewrites.is_empty()
+    }
       or any io.read(from, _) returned contents {
         top.inside(entry.name) == from
           and if contents.has(0) {
-            result.is_empty()
+            result.rewrites.is_empty()
           } else {
             not is_untrusted(migrator, contents, long_strings)
-              and result == migrator.migrate(contents).rewrites
+              and result.original == contents
+              and result.rewrites == migrator.migrate(contents).rewrites
           }
       }
   }
 
-  claim if succeeds and write and not result.is_empty() { backups.replace_file returned _ }
+  claim if succeeds and write and not result.rewrites.is_empty() { backups.replace_file returned _ }
 
   // The file that's replaced is the one that was read. It has rewrites, and gets its migrated text.
   claim before backups.replace_file(folder, name, original, saved) {
@@ -179,19 +185,19 @@ fn migrate_file(
 
   if backups.is_backup(entry.name) {
     if write { backups.sync_earlier_run(top, entry.name) }
-    return []
+    return Findings {}
   }
 
   if entry.stat.kind is not :file {
     kind = if entry.stat.kind is :link { "a symbolic link" } else { "not a regular file" }
     warn("skipped {entry.path.display()}: it's {kind}")
-    return []
+    return Findings {}
   }
 
   path = tree.path_in(top, entry.name)
   original = read_unless_binary(path, entry.stat.size) else {
     warn("skipped {entry.path.display()}: it's binary")
-    return []
+    return Findings {}
   }
 
   survey = syntax.survey(migrator.style, original)
@@ -226,32 +232,33 @@ fn migrate_file(
     }
   }
 
-  migrated.rewrites
+  Findings { original, rewrites: take migrated.rewrites }
 }
 
-// A line of the report, such as `etc/site.conf:12: ssl -> tls`.
-spec fn line_of(table: renames.Table, file_name: [u8], rewrite: Rewrite) -> [u8] {
+// A line of the report, such as `etc/site.conf:12: ssl -> tls`. The old word is the file's own.
+spec fn line_of(table: renames.Table, file_name: [u8], original: [u8], rewrite: Rewrite) -> [u8] {
   rename = table.renames.get(rewrite.rename_index) else return []
+  word = original.slice(rewrite.start, rewrite.start + rename.old_key.size) else return []
   place = file_name + ":" + signed_decimal(rewrite.line_number)
-  place + ": " + rename.old_key + " -> " + rename.new_key + "\n"
+  place + ": " + word + " -> " + rename.new_key + "\n"
 }
 
-spec fn report_of(table: renames.Table, file_name: [u8], rewrites: [Rewrite]) -> [u8] {
-  rewrites.flat_map(rewrite => line_of(table, file_name, rewrite))
+spec fn report_of(table: renames.Table, file_name: [u8], found: Findings) -> [u8] {
+  found.rewrites.flat_map(rewrite => line_of(table, file_name, found.original, rewrite))
 }
 
-fn print_rewrites(table: renames.Table, path: Path, rewrites: [Rewrite]) {
+fn print_rewrites(table: renames.Table, path: Path, found: Findings) {
   claim if succeeds {
-    io.printed() == report_of(table, printf.replace_control_chars(path.display()), rewrites)
+    io.printed() == report_of(table, printf.replace_control_chars(path.display()), found)
   }
 
   file_name = printf.replace_control_chars(path.display())
   io.with_stdout(
-    add => for rewrite in rewrites {
+    add => for rewrite in found.rewrites {
       rename = table.renames[rewrite.rename_index]
       add(concat([
         "{file_name}:{rewrite.line_number}: ",
-        rename.old_key,
+        found.original[rewrite.start..rewrite.start + rename.old_key.size],
         " -> ",
         rename.new_key,
         "\n",
@@ -261,7 +268,7 @@ fn print_rewrites(table: renames.Table, path: Path, rewrites: [Rewrite]) {
 }
 
 spec fn files_with_rewrites() -> Int {
-  migrate_file.calls.count(call => call.result is some(rewrites) and not rewrites.is_empty())
+  migrate_file.calls.count(call => call.result is some(found) and not found.rewrites.is_empty())
 }
 
 // A file or folder that fails doesn't stop the others from being migrated.
@@ -305,7 +312,7 @@ fn run(options: Options) -> Totals {
   // The totals count what was printed, and every file or folder that failed.
   claim if succeeds {
     result.files == files_with_rewrites()
-      and result.rewrites == migrate_file.calls.sum(call => call.result?.size else 0)
+      and result.rewrites == migrate_file.calls.sum(call => call.result?.rewrites.size else 0)
       and last tree.list returned listing
       and result.failures
         == listing.failures.size + migrate_file.calls.count(call => call.result is none)
@@ -323,11 +330,11 @@ fn run(options: Options) -> Totals {
   for entry in listing.entries {
     // The totals are right for the turns so far. Saying so spares the prover a long search.
     invariant totals.files == files_with_rewrites() and totals.files == print_rewrites.calls.size
-    invariant totals.rewrites == migrate_file.calls.sum(call => call.result?.size else 0)
+    invariant totals.rewrites == migrate_file.calls.sum(call => call.result?.rewrites.size else 0)
     invariant totals.failures
       == listing.failures.size + migrate_file.calls.count(call => call.result is none)
 
-    rewrites = migrate_file(migrator, top, entry, options.write, options.long_strings) catch e {
+    found = migrate_file(migrator, top, entry, options.write, options.long_strings) catch e {
       warn(match e {
         io.Error(failure) => failure.unquoted()
         Refusal(refusal) => refusal.message
@@ -337,15 +344,15 @@ fn run(options: Options) -> Totals {
       continue
     }
 
-    if rewrites.is_empty() { continue }
+    if found.rewrites.is_empty() { continue }
     path = tree.path_in(top, entry.name)
-    print_rewrites(migrator.table, path, rewrites) catch e {
+    print_rewrites(migrator.table, path, found) catch e {
       // A closed pipe means that the reader has seen enough, and ends the program with 141.
       if options.write and e.reason is not :closed { warn_unlisted(path) }
       fail e
     }
 
-    totals.rewrites += rewrites.size
+    totals.rewrites += found.rewrites.size
     totals.files += 1
   }
 

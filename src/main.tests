@@ -174,8 +174,8 @@ test "a large file is binary wherever its NUL is, and is then never read whole"
   Fs.files["table"] = "ssl tls".bytes
 
   [entry] = io.walk("web", _ => true) else panic("web has one file")
-  rewrites = migrate_file(load_migrator("table", :hash), "web", entry, false, false)
-  expect rewrites.size == if nul_at is none { 1 } else { 0 }
+  found = migrate_file(load_migrator("table", :hash), "web", entry, false, false)
+  expect found.rewrites.size == if nul_at is none { 1 } else { 0 }
   if nul_at is not none {
     expect Fs.read.calls.all(call => not (call.result is :ok(bytes) and bytes.size > mebibyte))
     expect Disk.read_at.calls.all(call => not (call.result is :ok(count) and count > mebibyte))
