@@ -9,11 +9,33 @@ pub spec fn overlap(a: Place, b: Place) -> Bool { a is :anywhere or b is :anywhe
 
 pub data Rename { old_key: Key, new_key: Key, place: Place }
 
-pub type Table { pub readonly renames: List<Rename> }
+// The form in which words are compared. It's in lower case if case is ignored.
+pub spec fn folded(word: [u8], ignore_case: Bool) -> [u8] {
+  if ignore_case { word.lower_ascii() } else { word }
+}
+
+pub fn fold(word: [u8], ignore_case: Bool) -> List<u8> {
+  claim result == folded(word, ignore_case)
+
+  if ignore_case { word.lower_ascii() } else { copy word }
+}
+
+fn Place.fold(self, ignore_case: Bool) -> Place {
+  if self is :values(host) { :values(fold(host, ignore_case)) } else { self }
+}
+
+pub type Table { pub readonly renames: List<Rename>, pub readonly ignore_case: Bool }
+  // Old keys and HOSTs are kept folded. A replacement keeps its spelling.
+  claim every rename in @renames {
+    folded(rename.old_key, @ignore_case) == rename.old_key
+      and if rename.place is :values(host) { folded(host, @ignore_case) == host }
+  }
   // No replacement is itself replaced in the same place, so there's no chain and no cycle.
   claim every first in @renames {
     every second in @renames {
-      if overlap(first.place, second.place) { first.new_key != second.old_key }
+      if overlap(first.place, second.place) {
+        folded(first.new_key, @ignore_case) != second.old_key
+      }
     }
   }
   // No key has two replacements in one place.
@@ -56,36 +78,48 @@ pub fn Problem.message(self) -> Text {
   }
 }
 
+// A rule as the table spells it.
 data Row { rename: Rename, line_number: Int }
 
-// The rules that have been read, in order, and the first for each old key.
-type Rows { all: Map<(List<u8>, Place), Row> = Map(), firsts: Map<List<u8>, Row> = Map() }
+// The rules that have been read, in order, and the first for each old key. The maps' keys are
+// folded.
+type Rows {
+  ignore_case: Bool,
+  all: Map<(List<u8>, Place), Row> = Map(),
+  firsts: Map<List<u8>, Row> = Map(),
+}
   claim every key, row in @all {
-    key == (row.rename.old_key, row.rename.place) and @firsts.has(row.rename.old_key)
+    key.0 == folded(row.rename.old_key, @ignore_case)
+      and key.1 == row.rename.place.fold(@ignore_case)
+      and @firsts.has(key.0)
   }
 
 // Returns the first rule for this old key that overlaps the place.
 fn Rows.overlapping(self, key: [u8], place: Place) -> read Row? {
   claim if result is none {
-    every _, row in @all {
-      not (row.rename.old_key == key and overlap(row.rename.place, place))
+    every other, _ in @all {
+      not (other.0 == folded(key, @ignore_case) and overlap(other.1, place.fold(@ignore_case)))
     }
   }
 
-  if place is :anywhere { return @firsts.get(key) }
+  if place is :anywhere { return @firsts.get(fold(key, @ignore_case)) }
 
   // These two would overlap each other, so there's at most one.
-  @all.get((copy key, copy place)) else @all.get((copy key, :anywhere))
+  @all.get((fold(key, @ignore_case), place.fold(@ignore_case)))
+    else @all.get((fold(key, @ignore_case), :anywhere))
 }
 
 fn Rows.add(edit self, row: Row) {
-  @all[(row.rename.old_key, row.rename.place)] = row
-  if not @firsts.has(row.rename.old_key) { @firsts[row.rename.old_key] = row }
+  key = fold(row.rename.old_key, @ignore_case)
+  @all[(copy key, row.rename.place.fold(@ignore_case))] = row
+  if not @firsts.has(key) { @firsts[key] = row }
 }
 
 // Reads a table that has an old key, its replacement and any place on each line, and `#` comments.
-pub fn parse(text: Str) -> Table {
-  var rows = Rows {}
+pub fn parse(text: Str, ignore_case: Bool = false) -> Table {
+  claim if succeeds { result.ignore_case == ignore_case }
+
+  var rows = Rows { ignore_case }
   for index, line in text.trim_prefix("\u{feff}").lines() {
     invariant every key, _ in rows.all {
       every other, _ in rows.all {
@@ -119,7 +153,9 @@ pub fn parse(text: Str) -> Table {
     }
   }
 
-  Table { renames: rows.all.map((_, row) => row.rename) }
+  renames =
+    rows.all.map((key, row) => Rename { old_key: key.0, new_key: row.rename.new_key, place: key.1 })
+  Table { renames, ignore_case }
 }
 
 fn parse_rename(content: Str) -> Rename {
@@ -145,10 +181,10 @@ fn parse_key(word: Str) -> Key { Key.of(copy word.bytes) else fail Problem.not_a
 // chain or cycle.
 fn trace_from(first: Rename, rows: Rows) -> Problem {
   var keys: List<Text> = [first.old_key.utf8_lossy()]
-  var seen = Set.of(keys), last = first
+  var seen = Set.of([fold(first.old_key, rows.ignore_case)]), last = first
   loop {
     keys.push(last.new_key.utf8_lossy())
-    if not seen.add(last.new_key.utf8_lossy()) { return :cycle(keys) }
+    if not seen.add(fold(last.new_key, rows.ignore_case)) { return :cycle(keys) }
     next = rows.overlapping(last.new_key, last.place) else return :chain(keys)
     last = next.rename
   }

@@ -1,6 +1,6 @@
 // Returns the table's renames, or why it's refused.
-fn outcome(text: Str) -> Text {
-  parsed = parse(text) catch e { return "{e.line_number}: {e.problem.message()}" }
+fn outcome(text: Str, ignore_case: Bool = false) -> Text {
+  parsed = parse(text, ignore_case) catch e { return "{e.line_number}: {e.problem.message()}" }
   parsed.renames.map(it => it.shown()).join(" ")
 }
 
@@ -100,6 +100,31 @@ test "any other error comes before that of a renamed HOST" {
   expect outcome("a b in x\nx y\n{line}") == "3: {message}"
 }
 
+test "if case is ignored, old keys and HOSTs are folded, and replacements aren't" {
+  expect outcome("Old@1 New\nYes NO in A\nno yes in B", ignore_case: true)
+    == "old@1=New yes=NO(in a) no=yes(in b)"
+}
+
+test "rules that clash in another case are refused just if case is ignored" {
+  (text, message) = each(
+    ("ssl tls\nSSL tls", "2: SSL already has a replacement, on line 1"),
+    ("a b in Host\na c in HOST", "2: a already has a replacement, on line 1"),
+    ("a B\nb c", "1: the replacements form a chain: a -> B -> c"),
+    ("a b in x\nB C in X\nc d in x", "1: the replacements form a chain: a -> b -> C -> d"),
+    ("keepalive KeepAlive", "1: the replacements form a cycle: keepalive -> KeepAlive"),
+    ("A b\nB a", "1: the replacements form a cycle: A -> b -> a"),
+    ("a b in Listen\nLISTEN Bind as directive", `1: Listen is renamed to Bind, so write "in Bind"`),
+  )
+
+  expect outcome(text, ignore_case: true) == message
+  expect parse(text).renames.size == text.lines().size
+}
+
+test "the table's own words are in lower case, even if case is ignored" {
+  expect outcome("x y {each("AS DIRECTIVE", "As directive", "as Directive", "IN a")}", true)
+    == "1: expected an old key and its replacement"
+}
+
 type Name = a | b | c | d | e
 
 test "a table is accepted unless a key repeats or is also a replacement" (pairs: [(Name, Name)]) {
@@ -142,6 +167,24 @@ test "each table of three rules is accepted just if they don't clash" {
         is_accepted = (parse(text).renames.size == 3) catch _ { false }
         expect (text, is_accepted) == (text, is_acceptable(chosen))
       }
+    }
+  }
+}
+
+test "if case is ignored, two rules are accepted just if they would be in lower case" {
+  var rules = List<(Str, Str, Str)>()
+  for from in ["a", "A", "b", "B"] {
+    for to in ["a", "A", "b", "B", "C"] {
+      for place in ["", "as directive", "in a", "in A", "in B"] { rules.push((from, to, place)) }
+    }
+  }
+
+  for first in rules {
+    for second in rules {
+      text = [first, second].map(((from, to, place)) => "{from} {to} {place}\n").join("")
+      is_accepted = (parse(text, ignore_case: true).renames.size == 2) catch _ { false }
+      is_accepted_in_lower_case = (parse(text.lower_ascii()).renames.size == 2) catch _ { false }
+      expect (text, is_accepted) == (text, is_accepted_in_lower_case)
     }
   }
 }
