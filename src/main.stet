@@ -1,4 +1,4 @@
-// migrate-directives [--write] [--comments STYLE] [--long-strings] TABLE TREE
+// migrate-directives [--write] [--comments STYLE] [--long-strings] [--ignore-case] TABLE TREE
 import cli
 import io
 import printf
@@ -16,6 +16,7 @@ data Options {
   write: Bool,                     // rewrite the files, and keep a backup of each as FILE.bak
   comments: CommentStyle = :hash,  // besides #, c has // and /* */ comments, and ini has ;
   long_strings: Bool,              // you've looked, and strings that span lines are meant
+  ignore_case: Bool,               // match old keys and HOSTs whatever the case of A to Z
   table_file: cli.File,            // lines of OLD NEW, OLD NEW as directive or OLD NEW in HOST
   tree: cli.File,                  // the folder to migrate
 }
@@ -37,11 +38,16 @@ claim before io.Folder.lock { last cli.read<Options> returned options and option
 // No backup is overwritten, since only `replace_file` writes.
 claim before backups.replace_file(_, name, _, _) { not backups.is_backup_name(name) }
 
-// Every file is migrated with the table and the comments that the operator chose.
+// Every file is migrated with the table, the comments and the rule for case that the operator
+// chose.
 claim before Migrator.migrate(migrator, _) {
-  last cli.read<Options> returned options and any load_migrator(path, style) returned loaded {
-    path == options.table_file.path() and style == options.comments and identical(loaded, migrator)
-  }
+  last cli.read<Options> returned options
+    and any load_migrator(path, style, ignore_case) returned loaded {
+      path == options.table_file.path()
+        and style == options.comments
+        and ignore_case == options.ignore_case
+        and identical(loaded, migrator)
+    }
 }
 
 claim never uses files except [
@@ -77,14 +83,14 @@ fn warn_unlisted(path: Path) {
   warn("{path.display()}: rewritten, but its rewrites couldn't all be listed")
 }
 
-fn load_migrator(path: Path, style: CommentStyle) -> Migrator {
+fn load_migrator(path: Path, style: CommentStyle, ignore_case: Bool) -> Migrator {
   claim if succeeds {
     result.style == style and any io.read_text(from, _) returned text {
-      from == path and renames.parse(text) returns table and table == result.table
+      from == path and renames.parse(text, ignore_case) returns table and table == result.table
     }
   }
 
-  table = renames.parse(io.read_text(path)) catch renames.InvalidTable(e) {
+  table = renames.parse(io.read_text(path), ignore_case) catch renames.InvalidTable(e) {
     fail Refusal { message: "{path.display()}:{e.line_number}: {e.problem.message()}" }
   }
 
@@ -318,7 +324,7 @@ fn run(options: Options) -> Totals {
         == listing.failures.size + migrate_file.calls.count(call => call.result is none)
   }
 
-  migrator = load_migrator(options.table_file.path(), options.comments)
+  migrator = load_migrator(options.table_file.path(), options.comments, options.ignore_case)
   top = options.tree.path()
 
   // Runs that write take turns.

@@ -4,7 +4,7 @@ part proofs/migration, proofs/listing
 import extra/multi_search
 import ./grammar { line_at }
 import ./plain
-import ./renames { Place, Table }
+import ./renames { Place, Table, fold }
 import ./statements { context_at, first_context }
 import ./syntax { CommentStyle, Key, State }
 
@@ -29,7 +29,7 @@ pub type Migrator {
 
 fn compile(table: Table) -> multi_search.Searcher? {
   old_keys = table.renames.map(rename => rename.old_key[..])
-  multi_search.compile(old_keys, :longest, ignore_case: false)
+  multi_search.compile(old_keys, :longest, ignore_case: table.ignore_case)
 }
 
 // Returns none if the table is too large for the searcher.
@@ -51,8 +51,8 @@ pub fn Migrator.new(take table: Table, style: CommentStyle) -> Migrator? {
 fn Migrator.migrated_name(self, directive: [u8]) -> [u8] {
   claim result == plain.new_name(@table, directive)
 
-  index = @indexes.get((copy directive, :directive))
-    else @indexes.get((copy directive, :anywhere))
+  index = @indexes.get((fold(directive, @table.ignore_case), :directive))
+    else @indexes.get((fold(directive, @table.ignore_case), :anywhere))
     else return directive
   @table.renames[index].new_key
 }
@@ -69,7 +69,7 @@ fn Migrator.place_at(self, reader: statements.Reader) -> Place? {
 
   // Otherwise a huge directive would be read again for each of its values.
   if reader.directive.size > @longest_name { return none }
-  :values(try Key.of(copy @migrated_name(reader.directive)))
+  :values(try Key.of(fold(@migrated_name(reader.directive), @table.ignore_case)))
 }
 
 // Returns which rename applies to a match that's a whole word, if any does.
@@ -211,9 +211,8 @@ pub fn Migrator.migrate(self, text: [u8]) -> Migration {
     state = syntax.advance(@style, state, gap)
     line_number += gap.count(byte => byte == '\n')
 
-    rename = @table.renames[found.index]
-    prove text[found.start..found.end] == rename.old_key
-    prove rename.old_key.count(byte => byte == '\n') == 0
+    word = text[found.start..found.end]
+    prove word.count(byte => byte == '\n') == 0
     prove line_number == line_at(text, found.end)
     proof only_longest_applies(@table, @style, text, found)
     if state.key_may_start
@@ -228,10 +227,10 @@ pub fn Migrator.migrate(self, text: [u8]) -> Migration {
       proof none_due_in_word(@table, @style, text, found.start, found.end)
       proof lists_copy(@table, @style, text, found.start, found.end, rewrites, migrated)
       proof copies(@table, @style, text, found.start, found.end)
-      migrated.extend(rename.old_key)
+      migrated.extend(word)
     }
 
-    state = syntax.advance(@style, state, rename.old_key)
+    state = syntax.advance(@style, state, word)
     at = found.end
   }
 
