@@ -1,7 +1,11 @@
 const sample_table = "ssl tls\nssl_key ssl_private_key\nkey k\nlog log.file"
 
-fn migrator_for(table_text: Str, style: CommentStyle = :hash) -> Migrator {
-  Migrator.new(renames.parse(table_text), style) else panic("the table is small")
+fn migrator_for(
+  table_text: Str,
+  style: CommentStyle = :hash,
+  ignore_case: Bool = false,
+) -> Migrator {
+  Migrator.new(renames.parse(table_text, ignore_case), style) else panic("the table is small")
 }
 
 fn migrated(text: Str) -> Text { migrator_for(sample_table).migrate(text).text.utf8_lossy() }
@@ -238,4 +242,49 @@ test "a second run changes nothing when rules have places" (style: CommentStyle,
   migrator = migrator_for(swapping_table, style)
   once = migrator.migrate(text).text
   expect migrator.migrate(once) == Migration { text: once, rewrites: [] }
+}
+
+fn migrated_in_any_case(text: Str) -> Text {
+  table_text = "Ssl TLS as directive\nSSL Secure in Bind\nListen bIND as directive\nssl_Key Key"
+  migrator_for(table_text, ignore_case: true).migrate(text).text.utf8_lossy()
+}
+
+test migrated_in_any_case {
+  "ssl; SSL; sSl"              => "TLS; TLS; TLS"
+  "LISTEN ssl; BIND ssl"       => "bIND Secure; BIND Secure"
+  "SSL_KEY Ssl_Keys OpenSSL"   => "Key Ssl_Keys OpenSSL"
+  `a sSL LISTEN "SsL" # SSL`   => `a sSL LISTEN "SsL" # SSL`
+  "tls; Tls; bind SECURE; KEY" => "tls; Tls; bind SECURE; KEY"
+}
+
+test "if case is ignored, no byte but a letter pairs with another" {
+  migrator = migrator_for("aZ09_-.$@ b", ignore_case: true)
+  at = each(0..9)
+  for byte in 0..256 {
+    var word = copy "aZ09_-.$@".bytes
+    is_same = word[at] == byte or (at, byte) is (0, 0x41) | (1, 0x7a)
+    word[at] = u8(byte)
+    expect (word, migrator.migrate(word).rewrites.size) == (word, if is_same { 1 } else { 0 })
+  }
+}
+
+// This is `swapping_table`, with some of its keys and HOSTs in capitals.
+const mixed_case_table = "A b in H\nb A in k\na K as directive\nG h\nk G2 in h"
+
+test "if case is ignored, a text has the rewrites of its lower case, and a second run has none" (
+  style: CommentStyle,
+  choices: [(u8, Bool)],
+) {
+  text = choices
+    .map(((choice, is_upper)) => {
+      fragment = one_of(statement_fragments, choice)
+      if is_upper { fragment.upper_ascii() } else { "{fragment}" }
+    })
+    .join("")
+
+  migrator = migrator_for(mixed_case_table, style, ignore_case: true)
+  once = migrator.migrate(text)
+  in_lower_case = migrator_for(swapping_table, style).migrate(text.lower_ascii())
+  expect once.rewrites == in_lower_case.rewrites and once.text.lower_ascii() == in_lower_case.text
+  expect migrator.migrate(once.text) == Migration { text: once.text, rewrites: [] }
 }

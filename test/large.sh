@@ -51,6 +51,16 @@ echo 'rewrote 2,000,000 keys in 1 file' | diff - err
 awk 'BEGIN { for (i = 0; i < 1000000; i++) print "newer_" i % 2000, "on_" i % 2000, "old_1; yes" }' |
   cmp - placed/conf
 
+# The same in capitals, which count only with --ignore-case. The last OLD_1 is out of its place.
+mkdir upper
+tr a-z A-Z < placed/conf.bak > upper/conf
+"$PROGRAM" placed_table upper > out 2> err
+echo 'would rewrite 0 keys in 0 files' | diff - err
+"$PROGRAM" --write --ignore-case placed_table upper > out 2> err
+echo 'rewrote 2,000,000 keys in 1 file' | diff - err
+test "$(tail -n 1 out)" = 'upper/conf:1000000: YES -> on_1999'
+sed 's/old_1; yes$/OLD_1; YES/' placed/conf | cmp - upper/conf
+
 # One statement has a directive of 4 MB and a million values. Neither is read again for each value.
 mkdir wide
 awk 'BEGIN {
@@ -59,6 +69,8 @@ awk 'BEGIN {
   print "; newer_7 yes"
 }' > wide/conf
 "$PROGRAM" placed_table wide > out 2> err
+echo 'wide/conf:1: yes -> on_7' | diff - out
+"$PROGRAM" --ignore-case placed_table wide > out 2> err
 echo 'wide/conf:1: yes -> on_7' | diff - out
 
 # A disk image that's larger than memory is skipped like any binary file. It's sparse.
