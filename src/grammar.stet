@@ -4,7 +4,7 @@
 part proofs/grammar, proofs/places
 
 import ./plain
-import ./renames { Place, Table }
+import ./renames { Place, Table, folded }
 import ./statements { context_at }
 import ./syntax { CommentStyle, state_at }
 
@@ -139,9 +139,32 @@ spec fn is_joined_after(style: CommentStyle, text: [u8], at: Int) -> Bool {
   is_in_word(next) or (next == '/' and region_from(style, text, at) is none)
 }
 
+spec fn is_capital_of(capital: u8, small: u8) -> Bool {
+  'A' <= capital <= 'Z' and Int(capital) - 'A' == Int(small) - 'a'
+}
+
+// Whether `key` is at `at`. If case is ignored, A to Z pair with a to z, and no other bytes do.
+pub spec fn is_spelled_at(text: [u8], at: Int, key: [u8], ignore_case: Bool) -> Bool {
+  0 <= at <= text.size - key.size and every i in 0..key.size {
+    text[at + i] == key[i]
+      or (ignore_case
+        and (is_capital_of(text[at + i], key[i]) or is_capital_of(key[i], text[at + i])))
+  }
+}
+
+spec fn is_same_word(a: [u8], b: [u8], ignore_case: Bool) -> Bool {
+  a.size == b.size and is_spelled_at(a, 0, b, ignore_case)
+}
+
 // Whether `key` is at `at` as a whole word, outside strings and comments.
-pub spec fn is_bare_word(style: CommentStyle, text: [u8], at: Int, key: [u8]) -> Bool {
-  appears_at(text, key, at)
+pub spec fn is_bare_word(
+  style: CommentStyle,
+  text: [u8],
+  at: Int,
+  key: [u8],
+  ignore_case: Bool,
+) -> Bool {
+  is_spelled_at(text, at, key, ignore_case)
     and region_at(style, text, at) is none
     and not is_joined_before(style, text, at)
     and not is_joined_after(style, text, at + key.size)
@@ -212,10 +235,10 @@ spec fn directive_start(style: CommentStyle, text: [u8], at: Int) -> Int {
 
 // Whether the word at `at` is `host`, or is a directive that the table renames to that.
 spec fn is_host_at(table: Table, style: CommentStyle, text: [u8], at: Int, host: [u8]) -> Bool {
-  is_bare_word(style, text, at, host) or any rename in table.renames {
+  is_bare_word(style, text, at, host, table.ignore_case) or any rename in table.renames {
     rename.place is :anywhere | :directive
-      and rename.new_key == host
-      and is_bare_word(style, text, at, rename.old_key)
+      and is_same_word(rename.new_key, host, table.ignore_case)
+      and is_bare_word(style, text, at, rename.old_key, table.ignore_case)
   }
 }
 
@@ -237,8 +260,14 @@ pub spec fn is_in_place(
 
 // Whether `key` is at `at`, and might be a whole word if the quotes before it paired up another
 // way.
-pub spec fn stands_alone(style: CommentStyle, text: [u8], at: Int, key: [u8]) -> Bool {
-  appears_at(text, key, at)
+pub spec fn stands_alone(
+  style: CommentStyle,
+  text: [u8],
+  at: Int,
+  key: [u8],
+  ignore_case: Bool,
+) -> Bool {
+  is_spelled_at(text, at, key, ignore_case)
     and not (text.get(at - 1) is some(previous) and previous <= 0x7f and is_in_word(previous))
     and not is_joined_after(style, text, at + key.size)
 }

@@ -87,6 +87,7 @@ fn Migrator.rename_for(self, found: multi_search.Match, edit reader: statements.
 
   // A rule with no place is the only one for its key, and needs no statements to be read.
   rename = @table.renames[found.index]
+  proof grammar.finds_spelling(@style, reader.text, found.start, rename.old_key, @table.ignore_case)
   if rename.place is :anywhere { return found.index }
 
   reader.read_to(found.start)
@@ -105,14 +106,17 @@ fn Migrator.next_match(self, text: [u8], from: Int) -> multi_search.Match? {
 
   found = @searcher.find(text, from)
 
-  // The searcher's claims are about its private tables. Naming a search from `at` lets the prover
-  // apply them to that position.
+  spec old_keys = @table.renames.map(rename => rename.old_key[..])
   prove every at in from..text.size {
     every index in 0..@table.renames.size {
-      if occurs_at(text, @table.renames[index].old_key, at) {
-        @searcher.find(text, at) is not none and found is some(first) and first.start <= at
+      if occurs_at(@table, index, text, at) {
+        found is some(first)
+          and (first.start < at
+            or (first.start == at and first.end >= at + @table.renames[index].old_key.size))
       }
     }
+  } by {
+    search_reaches(old_keys, @table.ignore_case, @searcher, text, from, at, index)
   }
 
   found
@@ -127,7 +131,7 @@ pub data Migration { text: List<u8>, rewrites: List<Rewrite> }
 spec fn is_accurate(rewrite: Rewrite, table: Table, text: [u8]) -> Bool {
   rewrite.start < text.size
     and rewrite.rename_index < table.renames.size
-    and text[rewrite.start..].starts_with(table.renames[rewrite.rename_index].old_key)
+    and occurs_at(table, rewrite.rename_index, text, rewrite.start)
     and rewrite.line_number == line_at(text, rewrite.start)
 }
 
@@ -257,14 +261,14 @@ pub proof fn rewrites_bare_words(migrator: Migrator, text: [u8], at: Size, index
   require index < migrator.table.renames.size
 
   spec rename = migrator.table.renames[index]
-  claim (grammar.is_bare_word(migrator.style, text, at, rename.old_key)
+  claim (grammar.is_bare_word(migrator.style, text, at, rename.old_key, migrator.table.ignore_case)
       and grammar.is_in_place(migrator.table, migrator.style, text, at, rename.place))
     == any rewrite in migrator.migrate(text).rewrites {
       rewrite.start == at and rewrite.rename_index == index
     }
 
   if at < text.size {
-    grammar.words_agree(migrator.style, text, at, rename.old_key)
+    grammar.words_agree(migrator.style, text, at, rename.old_key, migrator.table.ignore_case)
     grammar.places_agree(migrator.table, migrator.style, text, at, index)
     plain.only_one_applies(
       migrator.table,
@@ -304,8 +308,9 @@ spec fn is_mentioned_before(
   end: Int,
 ) -> Bool {
   any at in 0..min(end, text.size) {
-    line_at(text, at) >= from_line
-      and any rename in table.renames { grammar.stands_alone(style, text, at, rename.old_key) }
+    line_at(text, at) >= from_line and any rename in table.renames {
+      grammar.stands_alone(style, text, at, rename.old_key, table.ignore_case)
+    }
   }
 }
 
@@ -330,7 +335,7 @@ pub fn Migrator.is_mentioned_in(self, text: [u8], from_line: Int = 1) -> Bool {
 
     proof only_longest_stands_alone(@table, @style, text, from_line, at, found)
     line_number += text[at..found.start].count(byte => byte == '\n')
-    prove @table.renames[found.index].old_key.count(byte => byte == '\n') == 0
+    prove text[found.start..found.end].count(byte => byte == '\n') == 0
     follows_word = text.get(found.start - 1) is some(byte) and syntax.is_key_byte(byte)
     stands_alone = not follows_word and syntax.key_may_end(@style, text[found.end..])
     if stands_alone and line_number >= from_line { return true }

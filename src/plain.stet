@@ -1,7 +1,7 @@
 // What a migration does, stated a byte at a time with no searcher. Only proofs use this.
 part proofs/plain
 
-import ./renames { Place, Table, overlap }
+import ./renames { Place, Table, folded, overlap }
 import ./statements { Context, after_key, key_at, mark_of, next_context }
 import ./syntax { CommentStyle, Key, State, next_state }
 
@@ -19,7 +19,7 @@ pub spec fn is_key_at(key: [u8], style: CommentStyle, state: State, rest: [u8]) 
 // The name that a directive has once it's migrated.
 pub spec fn new_name(table: Table, directive: [u8]) -> [u8] {
   index = table.renames.find_where(rename => {
-    rename.old_key == directive and overlap(rename.place, :directive)
+    rename.old_key == folded(directive, table.ignore_case) and overlap(rename.place, :directive)
   }) else return directive
 
   table.renames[index].new_key
@@ -30,14 +30,15 @@ pub spec fn is_in_place(table: Table, context: Context, place: Place) -> Bool {
   match place {
     :anywhere => true
     :directive => context.part is not :body
-    :values(host) => context.part is :body and new_name(table, context.directive) == host
+    :values(host) => context.part is :body
+      and folded(new_name(table, context.directive), table.ignore_case) == host
   }
 }
 
 // Which of the table's renames applies at the start of `rest`.
 pub spec fn rename_at(table: Table, style: CommentStyle, context: Context, rest: [u8]) -> Int? {
   table.renames.find_where(rename => {
-    is_key_at(rename.old_key, style, context.state, rest)
+    folded(key_at(style, context.state, rest), table.ignore_case) == rename.old_key
       and is_in_place(table, context, rename.place)
   })
 }
@@ -53,9 +54,9 @@ pub spec fn migrated(table: Table, style: CommentStyle, context: Context, rest: 
 
   if rest.size == 0 { return [] }
   if rename_at(table, style, context, rest) is some(index) {
-    rename = table.renames[index]
-    next = after_key(context, rename.old_key)
-    return rename.new_key + migrated(table, style, next, rest[rename.old_key.size..])
+    word = key_at(style, context.state, rest)
+    return table.renames[index].new_key
+      + migrated(table, style, after_key(context, word), rest[word.size..])
   }
 
   [rest[0]] + migrated(table, style, next_context(style, context, rest), rest[1..])

@@ -11,6 +11,8 @@ pub data Rename { old_key: Key, new_key: Key, place: Place }
 
 // The form in which words are compared. It's in lower case if case is ignored.
 pub spec fn folded(word: [u8], ignore_case: Bool) -> [u8] {
+  claim result.size == word.size
+
   if ignore_case { word.lower_ascii() } else { word }
 }
 

@@ -1,23 +1,58 @@
 // Why the loop over the searcher's matches does what plain.stet describes.
 part of migration
 
-spec fn occurs_at(text: [u8], key: [u8], at: Int) -> Bool {
-  0 <= at <= text.size - key.size and text[at..at + key.size] == key
+spec fn occurs_at(table: Table, index: Int, text: [u8], at: Int) -> Bool {
+  table.renames.get(index) is some(rename)
+    and grammar.is_spelled_at(text, at, rename.old_key, table.ignore_case)
+}
+
+// A search passes over no needle, and prefers no shorter one.
+proof fn search_reaches(
+  needles: [[u8]],
+  ignore_case: Bool,
+  searcher: multi_search.Searcher,
+  text: [u8],
+  from: Size,
+  at: Size,
+  index: Size,
+) {
+  require needles.size <= Size.max_items(), text.size <= Size.max_items()
+  require multi_search.compile(needles, :longest, ignore_case) is some(compiled)
+    and identical(compiled, searcher)
+  require from <= at, index < needles.size
+
+  spec key = needles[index]
+
+  require at + key.size <= text.size
+  require if ignore_case {
+    every k in 0..key.size { text[at + k].lower_ascii() == key[k].lower_ascii() }
+  } else {
+    text[at..at + key.size] == key
+  }
+
+  claim searcher.find(text, from) is some(found) and found.start <= at
+  claim if searcher.find(text, from) is some(found) and found.start == at {
+    found.end >= at + key.size
+  }
+
+  // The searcher's claims are about its private tables. Naming a search from `at` lets the prover
+  // apply them to that position.
+  prove searcher.find(text, at) is some(here) and here.start == at
 }
 
 // Whether no old key starts in `from..to`, even as part of a word.
 spec fn has_no_match(table: Table, text: [u8], from: Int, to: Int) -> Bool {
   every at in from..to {
-    every index in 0..table.renames.size { not occurs_at(text, table.renames[index].old_key, at) }
+    every index in 0..table.renames.size { not occurs_at(table, index, text, at) }
   }
 }
 
 spec fn is_longest_match(table: Table, text: [u8], found: multi_search.Match) -> Bool {
   0 <= found.index < table.renames.size
-    and occurs_at(text, table.renames[found.index].old_key, found.start)
+    and occurs_at(table, found.index, text, found.start)
     and found.end == found.start + table.renames[found.index].old_key.size
     and every index in 0..table.renames.size {
-      if occurs_at(text, table.renames[index].old_key, found.start) {
+      if occurs_at(table, index, text, found.start) {
         found.start + table.renames[index].old_key.size <= found.end
       }
     }
@@ -50,9 +85,24 @@ proof fn copies(table: Table, style: CommentStyle, text: [u8], from: Int, to: In
   if from < to { copies(table, style, text, from + 1, to) }
 }
 
+// A rename is due only where its old key is spelled out as a whole word.
+proof fn due_key_occurs(table: Table, style: CommentStyle, text: [u8], at: Int) {
+  claim if plain.rename_due(table, style, text, at) is some(index) {
+    occurs_at(table, index, text, at)
+      and syntax.state_at(style, text, at).key_may_start
+      and syntax.is_key_end(style, text[at + table.renames[index].old_key.size..])
+  }
+
+  if plain.rename_due(table, style, text, at) is some(index) {
+    grammar.finds_spelling(style, text, at, table.renames[index].old_key, table.ignore_case)
+  }
+}
+
 proof fn none_due_in_gap(table: Table, style: CommentStyle, text: [u8], from: Int, to: Int) {
   require 0 <= from <= to <= text.size, has_no_match(table, text, from, to)
-  claim every at in from..to { plain.rename_due(table, style, text, at) is none }
+  claim every at in from..to { plain.rename_due(table, style, text, at) is none } by {
+    due_key_occurs(table, style, text, at)
+  }
 }
 
 proof fn stays_in_word(style: CommentStyle, text: [u8], from: Int, to: Int) {
@@ -77,7 +127,8 @@ proof fn replaces(table: Table, style: CommentStyle, text: [u8], at: Int, index:
     == rename.new_key + migrated_from(table, style, text, end)
   claim not is_up_to_date_from(table, style, text, at)
 
-  plain.enters_key(style, context_at(style, text, at), rename.old_key, text[at..])
+  plain.found_key_is_whole(style, syntax.state_at(style, text, at), text[at..])
+  plain.enters_key(style, context_at(style, text, at), text[at..end], text[at..])
   stays_in_word(style, text, at + 1, end)
 }
 
@@ -95,6 +146,17 @@ proof fn only_longest_applies(
   claim if plain.rename_due(table, style, text, found.start) is some(index) {
     is_word and table.renames[index].old_key == table.renames[found.index].old_key
   }
+
+  due_key_occurs(table, style, text, found.start)
+  if plain.rename_due(table, style, text, found.start) is some(index) {
+    grammar.spellings_agree(text, found.start, table.renames[index].old_key, table.ignore_case)
+    grammar.spellings_agree(
+      text,
+      found.start,
+      table.renames[found.index].old_key,
+      table.ignore_case,
+    )
+  }
 }
 
 // A shorter match is followed by a byte of the longest one, and a later one follows such a byte.
@@ -111,11 +173,19 @@ proof fn only_longest_stands_alone(
     not is_mentioned_before(table, style, text, from_line, from)
   claim is_mentioned_before(table, style, text, from_line, found.end)
     == (line_at(text, found.start) >= from_line
-      and grammar.stands_alone(style, text, found.start, table.renames[found.index].old_key))
+      and grammar.stands_alone(
+        style,
+        text,
+        found.start,
+        table.renames[found.index].old_key,
+        table.ignore_case,
+      ))
 }
 
 proof fn due_key_stands_alone(table: Table, style: CommentStyle, text: [u8], at: Int) {
   claim if plain.rename_due(table, style, text, at) is some(index) {
-    grammar.stands_alone(style, text, at, table.renames[index].old_key)
+    grammar.stands_alone(style, text, at, table.renames[index].old_key, table.ignore_case)
   }
+
+  due_key_occurs(table, style, text, at)
 }

@@ -79,14 +79,6 @@ proof fn reads_statements(style: CommentStyle, text: [u8], at: Int) {
   }
 }
 
-proof fn keys_agree(style: CommentStyle, text: [u8], at: Int, key: [u8]) {
-  require 0 <= at < text.size, key.size > 0, every byte in key { syntax.is_key_byte(byte) }
-  claim is_bare_word(style, text, at, key)
-    == (statements.key_at(style, state_at(style, text, at), text[at..]) == key)
-
-  words_agree(style, text, at, key)
-}
-
 proof fn hosts_agree(
   table: Table,
   style: CommentStyle,
@@ -99,21 +91,31 @@ proof fn hosts_agree(
   require table.renames[index].place is :values(named) and named == host
 
   spec directive = statements.key_at(style, state_at(style, text, at), text[at..])
-  claim is_host_at(table, style, text, at, host) == (plain.new_name(table, directive) == host)
+  claim is_host_at(table, style, text, at, host)
+    == (folded(plain.new_name(table, directive), table.ignore_case) == host)
 
-  keys_agree(style, text, at, host)
+  words_agree(style, text, at, host, table.ignore_case)
+  prove every i in 0..table.renames.size {
+    is_bare_word(style, text, at, table.renames[i].old_key, table.ignore_case)
+        == (folded(directive, table.ignore_case) == table.renames[i].old_key)
+      and is_same_word(table.renames[i].new_key, host, table.ignore_case)
+        == (folded(table.renames[i].new_key, table.ignore_case) == host)
+  } by {
+    words_agree(style, text, at, table.renames[i].old_key, table.ignore_case)
+    spellings_agree(table.renames[i].new_key, 0, host, table.ignore_case)
+  }
 }
 
 pub proof fn places_agree(table: Table, style: CommentStyle, text: [u8], at: Int, index: Int) {
   require 0 <= at < text.size, 0 <= index < table.renames.size
 
   spec rename = table.renames[index]
-  claim if is_bare_word(style, text, at, rename.old_key) {
+  claim if is_bare_word(style, text, at, rename.old_key, table.ignore_case) {
     is_in_place(table, style, text, at, rename.place)
       == plain.is_in_place(table, context_at(style, text, at), rename.place)
   }
 
-  if not is_bare_word(style, text, at, rename.old_key) { return }
+  if not is_bare_word(style, text, at, rename.old_key, table.ignore_case) { return }
   reads_statements(style, text, at)
   key_is_outside(style, text, at, at + 1)
 

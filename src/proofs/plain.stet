@@ -10,9 +10,16 @@ proof fn key_is_unprotected(style: CommentStyle, state: State, key: [u8], rest: 
 }
 
 // `key_at` finds a key just where it's a whole word.
-proof fn finds_key(style: CommentStyle, state: State, key: [u8], rest: [u8]) {
+pub proof fn finds_key(style: CommentStyle, state: State, key: [u8], rest: [u8]) {
   require key.size > 0, every byte in key { syntax.is_key_byte(byte) }
   claim (key_at(style, state, rest) == key) == is_key_at(key, style, state, rest)
+}
+
+// What `key_at` finds is a whole word, unless it's empty.
+pub proof fn found_key_is_whole(style: CommentStyle, state: State, rest: [u8]) {
+  spec word = key_at(style, state, rest)
+  claim every byte in word { syntax.is_key_byte(byte) }
+  claim word.size == 0 or is_key_at(word, style, state, rest)
 }
 
 // No other rename has the same old key and applies in the same context.
@@ -27,7 +34,7 @@ pub proof fn only_one_applies(
 
   spec rename = table.renames[index]
   claim (rename_at(table, style, context, rest) == index)
-    == (is_key_at(rename.old_key, style, context.state, rest)
+    == (folded(key_at(style, context.state, rest), table.ignore_case) == rename.old_key
       and is_in_place(table, context, rename.place))
 }
 
@@ -145,24 +152,23 @@ proof fn replacement_is_up_to_date(
   style: CommentStyle,
   context: Context,
   index: Int,
+  word: [u8],
   rest: [u8],
 ) {
   require 0 <= index < table.renames.size,
     context.state.key_may_start,
     syntax.is_key_end(style, rest)
   require is_in_place(table, context, table.renames[index].place)
+  require folded(word, table.ignore_case) == table.renames[index].old_key
 
   spec rename = table.renames[index]
-  spec next = renamed(table, after_key(context, rename.old_key))
+  spec next = renamed(table, after_key(context, word))
   claim is_up_to_date(table, style, renamed(table, context), rename.new_key + rest)
     == is_up_to_date(table, style, next, rest)
 
   spec output = rename.new_key + rest
   keeps_places(table, context)
-  if rename_at(table, style, renamed(table, context), output) is some(other) {
-    finds_key(style, context.state, table.renames[other].old_key, output)
-  }
-
+  finds_key(style, context.state, rename.new_key, output)
   enters_key(style, renamed(table, context), rename.new_key, output)
   word_is_up_to_date(table, style, next, rename.new_key[1..], rest)
 }
@@ -180,9 +186,11 @@ pub proof fn keeps_protected_bytes(
   if rest.size == 0 { return }
   if rename_at(table, style, context, rest) is some(index) {
     spec rename = table.renames[index]
-    spec after = rest[rename.old_key.size..]
-    spec next = after_key(context, rename.old_key)
-    key_is_unprotected(style, context.state, rename.old_key, after)
+    spec word = key_at(style, context.state, rest)
+    spec after = rest[word.size..]
+    spec next = after_key(context, word)
+    found_key_is_whole(style, context.state, rest)
+    key_is_unprotected(style, context.state, word, after)
     key_is_unprotected(style, context.state, rename.new_key, migrated(table, style, next, after))
     keeps_protected_bytes(table, style, next, after)
   } else {
@@ -196,10 +204,18 @@ pub proof fn leaves_no_old_key(table: Table, style: CommentStyle, context: Conte
 
   if rest.size == 0 { return }
   if rename_at(table, style, context, rest) is some(index) {
-    spec rename = table.renames[index]
-    spec after = rest[rename.old_key.size..]
-    spec next = after_key(context, rename.old_key)
-    replacement_is_up_to_date(table, style, context, index, migrated(table, style, next, after))
+    spec word = key_at(style, context.state, rest)
+    spec after = rest[word.size..]
+    spec next = after_key(context, word)
+    found_key_is_whole(style, context.state, rest)
+    replacement_is_up_to_date(
+      table,
+      style,
+      context,
+      index,
+      word,
+      migrated(table, style, next, after),
+    )
     leaves_no_old_key(table, style, next, after)
   } else {
     copied_byte_reads_alike(table, style, context, rest)
