@@ -1,5 +1,5 @@
 // Migrates the text of one file.
-part proofs/migration, proofs/listing
+part proofs/migration, proofs/listing, proofs/cases
 
 import extra/multi_search
 import ./grammar { line_at }
@@ -278,6 +278,21 @@ pub proof fn rewrites_bare_words(migrator: Migrator, text: [u8], at: Size, index
       index,
     )
   }
+}
+
+// If case is ignored, no change to the case of a text's letters hides a key, or makes one.
+pub proof fn case_hides_no_key(migrator: Migrator, text: [u8], other: [u8], at: Size, index: Size) {
+  require migrator.table.ignore_case, text.lower_ascii() == other.lower_ascii()
+
+  claim (any rewrite in migrator.migrate(text).rewrites {
+    rewrite.start == at and rewrite.rename_index == index
+  })
+    == any rewrite in migrator.migrate(other).rewrites {
+      rewrite.start == at and rewrite.rename_index == index
+    }
+
+  due_in_lower_case(migrator.table, migrator.style, text, at)
+  due_in_lower_case(migrator.table, migrator.style, other, at)
 }
 
 pub proof fn second_run_changes_nothing(migrator: Migrator, text: [u8]) {
