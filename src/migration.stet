@@ -206,7 +206,6 @@ pub fn Migrator.migrate(self, text: [u8]) -> Migration {
     invariant is_listed_up_to(@table, @style, text, at, rewrites, migrated)
 
     proof none_due_in_gap(@table, @style, text, at, found.start)
-    proof lists_copy(@table, @style, text, at, found.start, rewrites, migrated)
     proof syntax.reads_on(@style, text, at, found.start)
     proof syntax.reads_on(@style, text, found.start, found.end)
     proof copies(@table, @style, text, at, found.start)
@@ -238,7 +237,6 @@ pub fn Migrator.migrate(self, text: [u8]) -> Migration {
     at = found.end
   }
 
-  proof none_due_in_gap(@table, @style, text, at, text.size)
   proof copies(@table, @style, text, at, text.size)
   proof lists_copy(@table, @style, text, at, text.size, rewrites, migrated)
   migrated.extend(text[at..])

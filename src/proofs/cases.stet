@@ -16,8 +16,6 @@ proof fn byte_in_lower_case(style: CommentStyle, context: statements.Context, re
     == in_lower_case(statements.next_context(style, context, rest))
 
   key_in_lower_case(style, context.state, rest)
-  prove syntax.next_state(style, context.state, rest[0].lower_ascii())
-    == syntax.next_state(style, context.state, rest[0])
   prove statements.mark_of(style, in_lower_case(context), rest.lower_ascii())
     == statements.mark_of(style, context, rest)
 }

@@ -179,13 +179,6 @@ proof fn key_start_agrees(style: CommentStyle, text: [u8], at: Int) {
   }
 }
 
-// Two spellings pair up just if they're the same once folded.
-pub proof fn spellings_agree(text: [u8], at: Int, key: [u8], ignore_case: Bool) {
-  claim is_spelled_at(text, at, key, ignore_case)
-    == (0 <= at <= text.size - key.size
-      and folded(text[at..at + key.size], ignore_case) == folded(key, ignore_case))
-}
-
 // The word that the reader finds is a key just where that key is spelled out as a whole word.
 pub proof fn finds_spelling(
   style: CommentStyle,
@@ -202,12 +195,6 @@ pub proof fn finds_spelling(
     == (is_spelled_at(text, at, key, ignore_case)
       and state.key_may_start
       and syntax.is_key_end(style, text[at + key.size..]))
-
-  spellings_agree(text, at, key, ignore_case)
-  plain.found_key_is_whole(style, state, text[at..])
-  if is_spelled_at(text, at, key, ignore_case) {
-    plain.finds_key(style, state, text[at..at + key.size], text[at..])
-  }
 }
 
 pub proof fn words_agree(style: CommentStyle, text: [u8], at: Int, key: [u8], ignore_case: Bool) {
@@ -218,7 +205,6 @@ pub proof fn words_agree(style: CommentStyle, text: [u8], at: Int, key: [u8], ig
     == (folded(word, ignore_case) == folded(key, ignore_case))
 
   key_start_agrees(style, text, at)
-  finds_spelling(style, text, at, key, ignore_case)
 }
 
 // A text that ends inside a region was last outside one on the line where that starts.

@@ -85,24 +85,9 @@ proof fn copies(table: Table, style: CommentStyle, text: [u8], from: Int, to: In
   if from < to { copies(table, style, text, from + 1, to) }
 }
 
-// A rename is due only where its old key is spelled out as a whole word.
-proof fn due_key_occurs(table: Table, style: CommentStyle, text: [u8], at: Int) {
-  claim if plain.rename_due(table, style, text, at) is some(index) {
-    occurs_at(table, index, text, at)
-      and syntax.state_at(style, text, at).key_may_start
-      and syntax.is_key_end(style, text[at + table.renames[index].old_key.size..])
-  }
-
-  if plain.rename_due(table, style, text, at) is some(index) {
-    grammar.finds_spelling(style, text, at, table.renames[index].old_key, table.ignore_case)
-  }
-}
-
 proof fn none_due_in_gap(table: Table, style: CommentStyle, text: [u8], from: Int, to: Int) {
   require 0 <= from <= to <= text.size, has_no_match(table, text, from, to)
-  claim every at in from..to { plain.rename_due(table, style, text, at) is none } by {
-    due_key_occurs(table, style, text, at)
-  }
+  claim every at in from..to { plain.rename_due(table, style, text, at) is none }
 }
 
 proof fn stays_in_word(style: CommentStyle, text: [u8], from: Int, to: Int) {
@@ -127,8 +112,6 @@ proof fn replaces(table: Table, style: CommentStyle, text: [u8], at: Int, index:
     == rename.new_key + migrated_from(table, style, text, end)
   claim not is_up_to_date_from(table, style, text, at)
 
-  plain.found_key_is_whole(style, syntax.state_at(style, text, at), text[at..])
-  plain.enters_key(style, context_at(style, text, at), text[at..end], text[at..])
   stays_in_word(style, text, at + 1, end)
 }
 
@@ -145,17 +128,6 @@ proof fn only_longest_applies(
     and syntax.is_key_end(style, text[found.end..])
   claim if plain.rename_due(table, style, text, found.start) is some(index) {
     is_word and table.renames[index].old_key == table.renames[found.index].old_key
-  }
-
-  due_key_occurs(table, style, text, found.start)
-  if plain.rename_due(table, style, text, found.start) is some(index) {
-    grammar.spellings_agree(text, found.start, table.renames[index].old_key, table.ignore_case)
-    grammar.spellings_agree(
-      text,
-      found.start,
-      table.renames[found.index].old_key,
-      table.ignore_case,
-    )
   }
 }
 
@@ -186,6 +158,4 @@ proof fn due_key_stands_alone(table: Table, style: CommentStyle, text: [u8], at:
   claim if plain.rename_due(table, style, text, at) is some(index) {
     grammar.stands_alone(style, text, at, table.renames[index].old_key, table.ignore_case)
   }
-
-  due_key_occurs(table, style, text, at)
 }

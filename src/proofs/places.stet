@@ -100,9 +100,6 @@ proof fn hosts_agree(
         == (folded(directive, table.ignore_case) == table.renames[i].old_key)
       and is_same_word(table.renames[i].new_key, host, table.ignore_case)
         == (folded(table.renames[i].new_key, table.ignore_case) == host)
-  } by {
-    words_agree(style, text, at, table.renames[i].old_key, table.ignore_case)
-    spellings_agree(table.renames[i].new_key, 0, host, table.ignore_case)
   }
 }
 

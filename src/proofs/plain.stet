@@ -10,13 +10,13 @@ proof fn key_is_unprotected(style: CommentStyle, state: State, key: [u8], rest: 
 }
 
 // `key_at` finds a key just where it's a whole word.
-pub proof fn finds_key(style: CommentStyle, state: State, key: [u8], rest: [u8]) {
+proof fn finds_key(style: CommentStyle, state: State, key: [u8], rest: [u8]) {
   require key.size > 0, every byte in key { syntax.is_key_byte(byte) }
   claim (key_at(style, state, rest) == key) == is_key_at(key, style, state, rest)
 }
 
 // What `key_at` finds is a whole word, unless it's empty.
-pub proof fn found_key_is_whole(style: CommentStyle, state: State, rest: [u8]) {
+proof fn found_key_is_whole(style: CommentStyle, state: State, rest: [u8]) {
   spec word = key_at(style, state, rest)
   claim every byte in word { syntax.is_key_byte(byte) }
   claim word.size == 0 or is_key_at(word, style, state, rest)
@@ -118,13 +118,12 @@ proof fn copied_byte_reads_alike(table: Table, style: CommentStyle, context: Con
     == renamed(table, next_context(style, context, rest))
 
   keeps_key(table, style, context, rest)
-  keeps_places(table, context)
   keeps_start(table, style, context, rest, 4)
   read_alike(style, context, rest, output)
 }
 
 // A key's first byte leaves the reader as the whole key does.
-pub proof fn enters_key(style: CommentStyle, context: Context, key: [u8], rest: [u8]) {
+proof fn enters_key(style: CommentStyle, context: Context, key: [u8], rest: [u8]) {
   require key.size > 0, every byte in key { syntax.is_key_byte(byte) }
   require is_key_at(key, style, context.state, rest)
   claim next_context(style, context, rest) == after_key(context, key)
@@ -168,7 +167,6 @@ proof fn replacement_is_up_to_date(
 
   spec output = rename.new_key + rest
   keeps_places(table, context)
-  finds_key(style, context.state, rename.new_key, output)
   enters_key(style, renamed(table, context), rename.new_key, output)
   word_is_up_to_date(table, style, next, rename.new_key[1..], rest)
 }
@@ -189,7 +187,6 @@ pub proof fn keeps_protected_bytes(
     spec word = key_at(style, context.state, rest)
     spec after = rest[word.size..]
     spec next = after_key(context, word)
-    found_key_is_whole(style, context.state, rest)
     key_is_unprotected(style, context.state, word, after)
     key_is_unprotected(style, context.state, rename.new_key, migrated(table, style, next, after))
     keeps_protected_bytes(table, style, next, after)
