@@ -52,3 +52,73 @@ Each of these follows README.md or NOTES.md, but could hurt. I tried them all, a
 - **Names:** ones that aren't UTF-8, have a newline or are too long for a backup, a tree 2,500 folders deep, and some 30 spellings of TREE. A table that's piped in, linked to or inside the tree.
 - **Writing:** hard links, owners, modes and ACLs, a backup's name taken by a link, a folder or a pipe, locked files, a limit on file size, and full or closed output. Thirty kills and then a rerun. Two runs at once, on a tree and a folder inside it, lost nothing and reported their clashes as errors.
 - **Size:** two million keys on one line, and a table of 300,000 rules, took under a second each. `--write` on 20,000 files took 23 s, and grows in step with their number.
+
+## 2027-01-07, a second review, at f83430a
+
+Found four more bugs. The code hasn't changed since the review above. The table is `ssl tls` unless another is given.
+
+### Bug 3: a key in a string is rewritten, if that string is nested in another
+
+Run `--write table t`, where `t/a` is this shell setting:
+
+    MSG="$(printf "%s: ssl is off" "$HOST")"
+
+- **Right:** the file is left alone. The key is inside both strings, and SPEC.md says that no byte inside a quoted string is ever changed. The program does refuse the file if the inner string starts with an ASCII letter, as in `"the ssl is off"`. README.md admits that a server may read a file differently, but warns only of apostrophes and stray quotes, and this line has neither.
+- **Seen:** `t/a:1: ssl -> tls`, no warning, and exit code 0. In `sh`, `$MSG` now says `tls is off`.
+
+It's the same in Terraform, with `args = "${join(" ", ["--with ssl", var.x])}"`.
+
+### Bug 4: a key in a string or a block comment is rewritten, if it opens on a line that has an earlier `#`
+
+Run `--write table t`, where `t/a` is:
+
+    [ $# -eq 0 ] && echo "Usage:
+    turn ssl off
+    first"
+    echo "# done"
+
+- **Right:** the file is refused, as it is with `$n` in place of `$#`. The key is in a string that spans lines. NOTES.md says that `#` starts a comment even in a word, but not that this can get a string on later lines rewritten.
+- **Seen:** `t/a:2: ssl -> tls`, no warning, and exit code 0. The script now prints `turn tls off`.
+
+With `--comments c`, the comment in this file is rewritten too. So it is if the first line is `url http://a; /* was:`.
+
+    #include "a.conf" /* was:
+    ssl on;
+    */
+
+### Bug 5: a run that waits its turn migrates its own report, and loses the rest of it, even if `tee` saves it in a new file
+
+`t/a` and `t/z` hold `ssl on`, `t/b1` to `t/b20000` hold `old 1`, and the table `other` is `old new`. There's no `t/report`. The first run has to take over 10 s, and took about 20.
+
+    migrate-directives --write other t > /dev/null &
+    sleep 0.3
+    migrate-directives --write table t 2>&1 | tee t/report
+
+- **Right:** `t/report` lists `t/a` and `t/z`, and two files are rewritten. NOTES.md says that runs take turns, and that output saved by `tee` into a new file isn't migrated. Bug 2 needs an old file, which NOTES.md leaves out.
+- **Seen,** in 3 of 3 tries: `rewrote 3 keys in 3 files`, with exit code 0. All that `t/report` has is `waiting for the lock on t: …` and `t/a:1: tls -> tls`. `t/z` was rewritten, but is in neither the report nor `t/report.bak`.
+- It's the same with 100 `b` files, and `flock t sleep 11 &` in place of the first run.
+
+### Bug 6: a file isn't migrated if its last backup is someone else's, is private, and has the same size
+
+`t/a` is yours and holds `ssl on`. `t/a.bak` is another user's, has mode 600, and has 7 bytes too. That's what is left once a private file has been migrated under `sudo` and then restored. Run `--write table t`, without the right to read others' files.
+
+- **Right:** `t/a` is rewritten, with the backup `t/a.bak.1`, as README.md says for a name that's taken. That's what happens if `t/a.bak` has 8 bytes.
+- **Seen:** `t/a.bak: access is denied`, and exit code 1, on every run. Nothing is lost, but `t/a` keeps its old key.
+
+### For the owner to decide
+
+These go on from the six above. I tried them all, and the exit code is 0.
+
+7. **Should a file that another program has open for writing be left alone?** What that program writes after the replacement is lost, however much later it comes. With `(echo 'ssl on'; sleep 1; echo 'port 443') > t/a &` and a run during the sleep, `port 443` is in neither `t/a` nor its backup. A live log with `[ssl:warn]` in it is rewritten, and loses its later lines too. `sed -i` does the same, but NOTES.md warns only of an edit in the instant before the replacement.
+8. **Should certificates and private keys be skipped?** With `--ignore-case`, `private hidden` rewrites the `PRIVATE` of `-----BEGIN PRIVATE KEY-----`. A short key can also match in the base64, between `+` signs or a line's ends: `rc return_code` does in Debian's bundle of certificates.
+9. **Should more kinds of string and comment be recognized, or warned of?** The key is rewritten in `"""Pass "-o ssl" first"""`, which NOTES.md allows, and between backticks or curly quotes. So it is in a YAML `|` block, and on the line after a comment that ends with a backslash, which Apache takes as more of that comment.
+10. **Should the operator's own copies be left alone?** `a.orig`, `a~`, `a.bak-2026`, `a.rpmsave` and the files in `conf.d.bak/` are all migrated, and so is a second table in the tree.
+11. **Should a no-break space or a later byte-order mark hide a key?** A key that touches either is missed with no note, as in a line pasted from a web page, or in two files joined by `cat`.
+
+### What else I tried, and found right
+
+- **Permissions,** as root with every capability dropped: read-only and unreadable files and folders, a sticky folder, a colleague's file and a group that can't be kept. Each was migrated, or was an error that left the file as it was. As root, extended attributes were kept, and neither a setuid file nor a folder's default ACL gave a backup more rights.
+- **Changes during a run:** a file swapped for a link, a pipe or a folder, or cut short or removed. A folder swapped for a link out of the tree, the tree moved or replaced, and the table edited. Nothing outside the tree was written, and nothing hung.
+- **The process:** signals, a slow or non-blocking pipe, full standard error, few file descriptors and misspelled options.
+- **Text:** Windows paths that end in a backslash, and Shift JIS strings, are refused. So are tables in UTF-16, Latin-1 or CSV.
+- **Size:** a dry run on 4.4 GB gave the right line, 4,400,000,001, in 54 s and 8.6 GB of memory. `--write` on 500 MB took 9 s and 2 GB. 100,000 rules with one key or one HOST, and a chain of 200,000, took under a second each. The one slow case was far-fetched: 8 s for 2 MB of `a`, with the keys `a` and 2,000 `a`s and a `c`.
