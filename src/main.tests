@@ -90,6 +90,19 @@ test "earlier backups are neither migrated nor overwritten" with scenarios {
   })
 }
 
+test "a backup of the same size that can't be read doesn't block its file" with scenarios {
+  with_tool(() => {
+    write_file("t/a", "ssl on\n")
+    write_file("t/a.bak", "ssl on\n")
+    file_details.chmod("t/a.bak", 0)
+    private = io.stat("t/a.bak")
+    expect run_command("--write table t")
+      == CommandResult { stdout: "t/a:1: ssl -> tls\n", stderr: "rewrote 1 key in 1 file\n" }
+    expect read_file("t/a") == "tls on\n" and read_file("t/a.bak.1") == "ssl on\n"
+    expect io.stat("t/a.bak") == private
+  })
+}
+
 test "a file that can't be replaced isn't reported as rewritten" with scenarios {
   with_tool(() => {
     file_details.chmod("etc/main.conf", 0o444)
