@@ -95,3 +95,48 @@ test "a backup with other bytes of the same size isn't reused" {
   replace_file(".", "a", "old", "new")
   expect io.read_text("a.bak") == "odd" and io.read_text("a.bak.1") == "old"
 }
+
+// What may already have a backup's name.
+type Occupant = file(Contents, Access) | folder | link | broken_link
+
+table Contents | text: Str {
+  same         | "old"
+  same_size    | "odd"
+  longer       | "older"
+  empty        | ""
+}
+
+table Access | mode: Int {
+  full       | 0o644
+  read_only  | 0o444
+  write_only | 0o200
+  no_access  | 0
+}
+
+fn occupy(path: Path, occupant: Occupant) {
+  match occupant {
+    :file(contents, access) => {
+      io.save(path, contents.text)
+      file_details.chmod(path, access.mode)
+    }
+    :folder => io.make_folders(path)
+    :link => file_details.make_symlink("a", path)
+    :broken_link => file_details.make_symlink("missing", path)
+  }
+}
+
+test "whatever has its backups' names, a file is replaced and has a backup that can be read" (
+  occupants: [Occupant],
+) {
+  io.save("a", "old")
+  for number, occupant in occupants { occupy("./{backup_name("a", number)}", occupant) }
+  earlier = io.list(".").filter(entry => entry.name != "a")
+
+  replace_file(".", "a", "old", "new")
+
+  is_reused = occupants.last() is some(:file(:same, :full | :read_only))
+  number = if is_reused { occupants.size - 1 } else { occupants.size }
+  expect io.read_text("a") == "new" and io.read_text("./{backup_name("a", number)}") == "old"
+  expect not io.exists("./{backup_name("a", number + 1)}")
+  for entry in earlier { expect io.stat_no_follow("./{entry.name}") == entry.stat }
+}
