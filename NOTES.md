@@ -8,7 +8,7 @@
 2. With any table that's accepted, running the migrator a second time on its own output changes nothing.
 3. Every reported line number is the line of the match in the original file.
 4. A file with no rewrites is never written, and without `--write` no file is.
-5. The backup of a rewritten file always exists before the original is replaced, and holds the bytes that were migrated.
+5. A file is replaced only once a backup that the run has read back holds the bytes that were migrated.
 6. A table is refused if rules that overlap have the same old key, or form a chain or a cycle. So is one that renames a HOST by a rule with no place or `as directive`. With `--ignore-case`, keys and HOSTs that differ only in case are the same here too.
 7. No backup is ever overwritten or migrated.
 8. The report lists each rewrite of each file that's migrated, once and in order, and nothing else.
@@ -43,7 +43,7 @@
 - A rewritten file keeps its permissions and group, and under root its owner, but loses any setuid, setgid or sticky bit. Hard links to it keep the old text, unless they're in the tree too.
 - A backup has the original's modification time, belongs to whoever ran the command, and may have a narrower mode. So restore one by copying it over the file.
 - A new backup gets the first free number, so once some have been deleted, the highest may not be the newest.
-- If the latest backup already equals the file, as after an interrupted run, no new one is made.
+- If the latest backup already equals the file, as after an interrupted run, no new one is made. One that can't be read doesn't count, so the file gets a new one.
 - Each file is replaced whole or not at all, but an interrupted run may leave some files migrated and others not. Running it again finishes the job.
 - With `--write`, a file's rewrites are printed once it has been replaced. If the run is killed or its pipe is closed just then, only its backup shows them.
 - If the disk fails just after a file's rename, the file counts as an error, and is also named as `rewritten, but its rewrites couldn't all be listed`. If it can't be read back either, only the error names it.

@@ -42,7 +42,8 @@ spec fn is_durable_copy(backup: Path, file: Path, original: [u8]) -> Bool {
 }
 
 // Returns whether `backup` is a copy of `original`, and makes it durable if so. A link won't do,
-// since it may lead to the very file that's about to be replaced.
+// since it may lead to the very file that's about to be replaced. Nor will a file that we may not
+// read, such as another user's.
 fn reuse_backup(backup: Path, original: [u8]) -> Bool {
   claim if succeeds and result {
     any io.read(from, _) returned contents { from == backup and contents == original }
@@ -52,7 +53,8 @@ fn reuse_backup(backup: Path, original: [u8]) -> Bool {
 
   stat = io.stat_no_follow(backup) else return false
   if stat.kind is not :file or stat.size != original.size { return false }
-  if io.read(backup) != original { return false }
+  saved = io.read(backup) catch io.Error { reason: :denied, .. } { return false }
+  if saved != original { return false }
   io.sync(backup)
   io.sync_parent(backup)
   true
