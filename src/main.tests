@@ -551,6 +551,35 @@ test "a file is left alone, or has just its keys rewritten, as its writer meant 
   })
 }
 
+const in_doubt = "not migrated, as an old key may be in a string or a comment"
+
+// The file is left alone, with or without --write and --long-strings, and another is migrated.
+fn expect_doubt(text: Str, line_number: Int, style: Str = "hash") {
+  (write, verb) = each(("", "would rewrite"), ("--write ", "rewrote"))
+  long_strings = each("", "--long-strings ")
+  write_file("t/a", text)
+  write_file("t/z", "ssl on\n")
+  expect run_command("{write}{long_strings}--comments {style} table t") == CommandResult {
+    exit_code: 1,
+    stdout: "t/z:1: ssl -> tls\n",
+    stderr: "migrate-directives: t/a:{line_number}: {in_doubt}\n"
+      + "{verb} 1 key in 1 file, with 1 error\n",
+  }
+
+  expect read_file("t/a") == text and not io.exists("t/a.bak")
+}
+
+test "a key in a string that's nested in another is in doubt" with scenarios {
+  with_tool(() => {
+    line = each(
+      `MSG="$(printf "%s: ssl is off" "$HOST")"`,
+      `args = "${join(" ", ["--with ssl", var.x])}"`,
+    )
+
+    expect_doubt("{line}\n", 1)
+  })
+}
+
 // In these samples, KEY marks each place where a key has to be rewritten.
 const nginx_sample = """
   # This site's ssl settings
