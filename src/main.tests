@@ -580,6 +580,91 @@ test "a key in a string that's nested in another is in doubt" with scenarios {
   })
 }
 
+// What a quote or a bracket that has no partner on its line might be taken to do.
+type Stray = no_stray | opens | closes
+
+// Lines of ordinary files. Each `ssl on` is a key.
+table Everyday | text: Str                          | stray: Stray {
+  key          | "ssl on"                           | :no_stray
+  contraction  | "ssl on;  # it's old"              | :no_stray
+  plural       | "# the users' files"               | :closes
+  inches       | `listen 80; # a 19" rack`          | :closes
+  wrapped      | "# \"one\n# two\""                 | :no_stray
+  apostrophe   | "owner O'Brien"                    | :opens
+  names        | `name 'main' "main";`              | :no_stray
+  paths        | `root '/www' "/www";`              | :no_stray
+  empty        | `name = '' "";`                    | :no_stray
+  expansions   | `root "${dir}/a" ssl on "$(pwd)";` | :no_stray
+  nested       | `DIR="$(dirname "$0")" ssl on`     | :no_stray
+  password     | `password "pa$(word"`              | :opens
+  usage        | `[ $# -eq 0 ] && echo "Usage"`     | :no_stray
+  glob         | "// see conf.d/*.conf"             | :no_stray
+  include      | `#include "a.conf" /* old */`      | :no_stray
+  block        | "/* the end */ ssl on"             | :no_stray
+}
+
+fn text_of(lines: [Everyday]) -> Text { lines.map(line => "{line.text}\n").join("") }
+
+// The file is refused wherever `hidden` stands in it. So that it's not just for a string that spans
+// lines, those are allowed.
+fn expect_kept(before: [Everyday], hidden: Str, after: [Everyday]) {
+  text = "{text_of(before)}{hidden}\n{text_of(after)}"
+  write_file("t/a", text)
+  run = run_command("--write --long-strings --comments c table t")
+  expect read_file("t/a") == text
+  expect run.exit_code == 1 and run.stdout == ""
+}
+
+// What a string or a comment may hold.
+table Message | text: Str {
+  words       | "use ssl here"
+  format      | "%s: ssl is off"
+  brackets    | ":) ssl (or} not"
+  escapes     | `- \" \' ssl \\`
+  first_line  | "- ssl\nis off"
+  middle_line | "Welcome.\nTurn ssl off\nbefore Monday."
+  last_line   | "\nTurn ssl off: "
+  own_line    | "\nssl\n"
+}
+
+// Code inside a string, where STRING stands for a string of its own.
+table Substitution | text: Str {
+  command          | `$(printf STRING "$HOST")`
+  second_argument  | `$(printf "%s)" $(pwd) STRING)`
+  inner_command    | `$(echo "$(echo "-")" STRING)`
+  default_value    | `${MSG:-STRING}`
+  terraform        | `${join(" ", [STRING, var.x])}`
+  ruby             | `#{t({ a: 1 }, STRING)}`
+  jinja            | `{{ lookup(STRING) }}`
+  backticks        | "`echo STRING`"
+}
+
+test "no key is rewritten in a string that's nested in another" (
+  before: [Everyday],
+  earlier_in_string: Substitution?,
+  substitution: Substitution,
+  message: Message,
+  after: [Everyday],
+) with scenarios {
+  with_tool(() => {
+    lead = earlier_in_string.map(it => it.text.replace("STRING", `"-"`)) else ""
+    code = substitution.text.replace("STRING", "\"{message.text}\"")
+    expect_kept(before, "MSG=\"{lead} {code}\"", after)
+  })
+}
+
+// One stray mark may open a string that another closes, so a file has just one of the two kinds.
+test "a file of everyday lines is migrated" (lines: [Everyday]) with scenarios {
+  with_tool(() => {
+    style = each("hash", "c")
+    left_out = each(Stray.opens, Stray.closes)
+    text = text_of(lines.filter(line => line.stray != left_out))
+    write_file("t/a", text)
+    expect run_command("--write --comments {style} table t").exit_code == 0
+    expect read_file("t/a") == text.replace("ssl on", "tls on")
+  })
+}
+
 // In these samples, KEY marks each place where a key has to be rewritten.
 const nginx_sample = """
   # This site's ssl settings
