@@ -12,7 +12,7 @@
 6. A table is refused if rules that overlap have the same old key, or form a chain or a cycle. So is one that renames a HOST by a rule with no place or `as directive`. With `--ignore-case`, keys and HOSTs that differ only in case are the same here too.
 7. No backup is ever overwritten or migrated.
 8. The report lists each rewrite of each file that's migrated, once and in order, and nothing else.
-9. A file that ends inside a string or a block comment is never rewritten, nor is one with a key that's in doubt.
+9. A file that ends inside a string or a block comment is never rewritten, nor is one in which a key that would be rewritten is in doubt.
 10. Without `--long-strings`, a file is refused whenever an old key, whatever its place, stands on or after a line where a string runs on to the next.
 11. A refused file is never written.
 12. A run that exits with 0, 1 or 2 names every file that it rewrote, if standard error can be written.
@@ -23,7 +23,7 @@
 ## Other rules that a user would notice
 - If a file ends inside a string or a block comment, and has an old key standing by itself anywhere, even out of its place, it's left alone and counts as an error. The line that's named is where the last string opened, so the stray quote may be earlier.
 - A file is also left alone, and counts as an error, if a key that would be rewritten is in doubt. That's when the key is between two quotes of a kind on its line, or after a comment's mark, and the line's quotes are unclear: one is an apostrophe or is escaped outside any string or comment, or a string runs on to another line or into a letter. So `O'Brien ssl O'Neil` is refused too. The first such line is named. Only the key's own line is looked at, so with `--long-strings`, a key in the middle of a long string that stray quotes turn inside out is rewritten.
-- A refused file is one error. A string that's never closed is reported first, then a key in doubt, and then a string that spans lines.
+- A refused file is one error. A string that's never closed is reported first, then a key in doubt by its own line, then a string that spans lines, and last the first key that may be in one of README.md's hidden strings.
 - A key stands by itself unless it touches another character that a key may have, or a path or a letter that isn't ASCII follows it. So the `ssl` of `/etc/ssl` counts toward a refusal, though it's never rewritten.
 - A single quote that directly follows a word is an apostrophe, as in `O'Brien`, and a quote after a backslash opens no string. `#` starts a comment even in the middle of a word.
 - Embedded languages, such as Lua blocks, are read as ordinary configuration. A key between quotes inside a `"""` string is outside any string.

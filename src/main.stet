@@ -5,6 +5,7 @@ import printf
 import ./backups
 import ./doubts
 import ./grammar
+import ./hidden_strings
 import ./migration { Migrator, Rewrite }
 import ./renames
 import ./syntax { CommentStyle }
@@ -66,6 +67,7 @@ claim never uses print_rewrites except [run]
 
 const program = "migrate-directives"
 const piece_size = 1 << 20
+const key_in_doubt = "an old key may be in a string or a comment"
 
 // Why a table or a file was refused, as a message for the operator.
 data Refusal { message: Text }
@@ -81,6 +83,10 @@ fn warn(message: Str) {
 
 fn warn_unlisted(path: Path) {
   warn("{path.display()}: rewritten, but its rewrites couldn't all be listed")
+}
+
+fn not_migrated(entry: io.WalkEntry, line_number: Int, reason: Str) -> Refusal {
+  Refusal { message: "{entry.path.display()}:{line_number}: not migrated, as {reason}" }
 }
 
 fn load_migrator(path: Path, style: CommentStyle, ignore_case: Bool) -> Migrator {
@@ -105,6 +111,8 @@ spec fn is_untrusted(migrator: Migrator, text: [u8], long_strings: Bool) -> Bool
   (grammar.unclosed_start(migrator.style, text) is not none
       and migration.mentions_old_key(migrator.table, migrator.style, text, 1))
     or doubts.first_line_number(migrator.style, text, migrator.migrate(text).rewrites) is not none
+    or hidden_strings.first_line_number(migrator.style, text, migrator.migrate(text).rewrites)
+      is not none
     or (not long_strings
       and migration.has_key_after_long_string(migrator.table, migrator.style, text))
 }
@@ -210,23 +218,28 @@ fn migrate_file(
 
   // A stray quote turns the strings after it inside out, so no rewrite could be trusted.
   if survey.unclosed_line_number is some(line_number) and migrator.is_mentioned_in(original) {
-    place = "{entry.path.display()}:{line_number}"
-    fail Refusal { message: "{place}: not migrated, as a string or a comment is never closed" }
+    fail not_migrated(entry, line_number, "a string or a comment is never closed")
   }
 
   migrated = migrator.migrate(original)
   if doubts.first_line_number(migrator.style, original, migrated.rewrites) is some(line_number) {
-    place = "{entry.path.display()}:{line_number}"
-    fail Refusal { message: "{place}: not migrated, as an old key may be in a string or a comment" }
+    fail not_migrated(entry, line_number, key_in_doubt)
   }
 
   // Two stray quotes read as one long string, and the text can't tell that from a real one.
   if not long_strings
       and survey.long_string_line_number is some(line_number)
       and migrator.is_mentioned_in(original, from_line: line_number) {
-    place = "{entry.path.display()}:{line_number}"
-    advice = "if it's meant to, use --long-strings"
-    fail Refusal { message: "{place}: not migrated, as a string spans lines; {advice}" }
+    fail not_migrated(
+      entry,
+      line_number,
+      "a string spans lines; if it's meant to, use --long-strings",
+    )
+  }
+
+  if hidden_strings.first_line_number(migrator.style, original, migrated.rewrites)
+      is some(line_number) {
+    fail not_migrated(entry, line_number, key_in_doubt)
   }
 
   if write and not migrated.rewrites.is_empty() {

@@ -580,6 +580,19 @@ test "a key in a string that's nested in another is in doubt" with scenarios {
   })
 }
 
+test "a file that's refused for another reason too keeps that message" with scenarios {
+  with_tool(() => {
+    (rest, message) = each(
+      ("banner \"open\n", "2: not migrated, as a string or a comment is never closed"),
+      ("x = b'a ssl b'\n", "2: {in_doubt}"),
+      ("banner \"one\ntwo\" ssl\n", "2: {spans_lines}"),
+    )
+
+    write_file("t/a", `MSG="$(printf "- ssl")"` + "\n{rest}")
+    expect run_command("table t").stderr.lines().first() == "migrate-directives: t/a:{message}"
+  })
+}
+
 // What a quote or a bracket that has no partner on its line might be taken to do.
 type Stray = no_stray | opens | closes
 
