@@ -580,6 +580,19 @@ test "a key in a string that's nested in another is in doubt" with scenarios {
   })
 }
 
+test "a key in a long string that opens right after a word is in doubt" with scenarios {
+  with_tool(() => {
+    (line_number, text) = each(
+      (2, "BANNER=$'Welcome.\nTurn ssl off in your client'\n"),
+      (2, "banner = f'''Welcome.\nTurn ssl off\nbefore Monday.'''\n"),
+      (2, "$motd = $host.' is moving.\nTurn ssl off\nbefore Monday.';\n"),
+      (3, "ssl on\nBANNER=$'Welcome.\nTurn ssl off in your client'\n"),
+    )
+
+    expect_doubt(text, line_number)
+  })
+}
+
 test "a file that's refused for another reason too keeps that message" with scenarios {
   with_tool(() => {
     (rest, message) = each(
