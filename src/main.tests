@@ -679,6 +679,28 @@ test "no key is rewritten in a string that's nested in another" (
   })
 }
 
+// Strings whose opening quote follows a word, a `$` or a `.`, where TEXT stands for what they hold.
+table Prefixed       | text: Str {
+  shell              | `BANNER=$'TEXT'`
+  option             | `git commit -m'TEXT' # it's done`
+  sql                | `SELECT E'it''s TEXT';`
+  python             | `banner = f'''TEXT'''`
+  python_with_quotes | `banner = rf'''"It's" 'a' TEXT it's over'''`
+  php                | `$motd = $host.' TEXT';`
+  php_after_string   | `$motd = 'On '.$host.', '.$day.' TEXT';`
+  php_second_part    | "$motd = $host.' is moving\non '.$day.' TEXT'.$end;"
+  not_ascii          | `café'TEXT'`
+}
+
+test "no key is rewritten in a string that opens right after a word" (
+  before: [Everyday],
+  prefixed: Prefixed,
+  message: Message,
+  after: [Everyday],
+) with scenarios {
+  with_tool(() => expect_kept(before, prefixed.text.replace("TEXT", message.text), after))
+}
+
 // One stray mark may open a string that another closes, so a file has just one of the two kinds.
 test "a file of everyday lines is migrated" (lines: [Everyday]) with scenarios {
   with_tool(() => {
