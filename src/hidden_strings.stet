@@ -18,66 +18,83 @@ fn seems_to_open(text: [u8], start: Int, end: Int) -> Bool {
     and not after_closing_quote.has(following)
 }
 
-// Where a string would end that the quote at `start` opens. Returns none if the next such quote
-// doesn't look like a closing one, or if there isn't any.
+// Where a string would end that the quote at `start` opens, or three of them do. Returns none if
+// the next such mark doesn't look like a closing one, or if there isn't any.
 fn string_end(text: [u8], start: Int) -> Int? {
-  var at = start + 1
-  while at < text.size and text[at] != text[start] {
+  triple = [text[start]; 3]
+  mark = if text[start..].starts_with(triple) { triple[..] } else { triple[..1] }
+  var at = start + mark.size
+  while at < text.size and not text[at..].starts_with(mark) {
     at += if text[at] == '\\' { 2 } else { 1 }
   }
 
-  end = at + 1
+  end = at + mark.size
   if end > text.size or has_letter_or_digit_at(text, end) { return none }
   if text[start..end].has('\n') and seems_to_open(text, at, end) { none } else { end }
 }
 
-// If a substitution starts `rest`, the size of its mark, and the brackets that it's between.
-fn substitution_at(rest: [u8]) -> (Int, u8, u8)? {
-  match rest {
-    ['$', '(', ..] => (2, '(', ')')
-    ['$' | '#' | '{', '{', ..] => (2, '{', '}')
-    ['`', ..] => (1, '`', '`')
+// The brackets and backticks that would close the substitutions that are open, innermost last.
+type Substitutions { closers: List<u8> = [] }
+
+fn Substitutions.is_open(self) -> Bool { not @closers.is_empty() }
+
+// Takes in a byte that's between double quotes, and comes after `before`.
+fn Substitutions.read(edit self, before: [u8], byte: u8) {
+  is_after_dollar = before.ends_with("$") and not before.ends_with("\\$")
+  if @closers.last() == byte {
+    _ = @closers.pop()
+  } else if byte == '`' {
+    @closers.push('`')
+  } else if byte == '(' and (@is_open() or is_after_dollar) {
+    @closers.push(')')
+  } else if byte == '{' and (@is_open() or is_after_dollar or before.last() is some('#' | '{')) {
+    @closers.push('}')
+  }
+}
+
+// If something may start at `at` that the grammar doesn't see, returns where it ends.
+fn hidden_end(state: State, substitutions: Substitutions, text: [u8], at: Int) -> Int? {
+  match (state, text[at]) {
+    (:in_double, '"') if substitutions.is_open() => string_end(text, at)
+    (:in_word, '\'') => string_end(text, at)
     else => none
   }
 }
 
-// Where a substitution ends that starts at `start`, such as `$(printf "%s" a)`. It may have strings
-// of its own. A quote that can't open one ends it early, as in "pa$(word".
-fn substitution_end(text: [u8], start: Int) -> Int? {
-  (mark_size, opening, closing) = try substitution_at(text[start..])
-  var at = start + mark_size, depth = 1
-  while depth > 0 and text.get(at) is some(byte) {
-    if byte == closing { depth -= 1 } else if byte == opening { depth += 1 }
-    at = match byte {
-      '"' => string_end(text, at) else return at
-      '\\' => at + 2
-      else => at + 1
-    }
-  }
-
-  at
-}
-
-// If something may start at `at` that the grammar doesn't see, returns where it ends.
-fn hidden_end(state: State, text: [u8], at: Int) -> Int? {
-  if state is :in_double { substitution_end(text, at) } else { none }
+// Whether a string that seems to run from `start` to a later line may well come from a stray mark,
+// as in `don't` or "pa$(word".
+fn may_be_stray(state: State, text: [u8], start: Int, end: Int) -> Bool {
+  is_like_apostrophe = has_letter_or_digit_at(text, start - 1) and text[start + 1] != '\''
+  (state is :in_double or is_like_apostrophe) and text[start..end].has('\n')
 }
 
 // Returns the first line that has such a rewrite. `rewrites` are those of `text`, in order.
 pub fn first_line_number(style: CommentStyle, text: [u8], rewrites: [Rewrite]) -> Int? {
-  var state = State.start, at = 0
+  var state = State.start, substitutions = Substitutions {}, at = 0, doubted_to = 0
   for rewrite in rewrites {
     while at < rewrite.start {
-      if hidden_end(state, text, at) is some(end) {
-        at = end
-      } else {
-        state = next_state(style, state, text[at])
-        at += 1
+      if hidden_end(state, substitutions, text, at) is some(end) {
+        doubted_to = max(doubted_to, end)
+
+        // A stray mark mustn't use up a later quote, which may open a real string.
+        if not may_be_stray(state, text, at, end) {
+          at = end
+          continue
+        }
       }
+
+      if state is :in_double {
+        substitutions.read(text[..at], text[at])
+      } else if text[at] == '\n' and at >= doubted_to {
+        substitutions.closers.clear()
+      }
+
+      state = next_state(style, state, text[at])
+      at += 1
     }
 
-    // The key was passed over, or what was passed over has turned the later strings inside out.
-    if at > rewrite.start or state.must_close { return rewrite.line_number }
+    // A hidden string may also turn the later ones inside out.
+    if rewrite.start < doubted_to or state.must_close { return rewrite.line_number }
   }
 
   none

@@ -8,16 +8,35 @@ fn line_in_doubt(style: CommentStyle, text: Str) -> Int? {
 
 test line_in_doubt {
   // A substitution lasts until its own bracket, on whichever line that is.
-  :hash, `ssl "$(a "- ssl")"`             => 1
-  :hash, "ssl\n\"$(a \"-\nssl\n\")\""     => 3
-  :hash, `"$(a (b) ")" "- ssl")"`         => 1
-  :hash, `"$(a \) "- ssl")"`              => 1
-  :hash, `"$(a "-")" ssl "${b:-"-"}" ssl` => none
-  :hash, `"\$(" ssl ")"`                  => none
-  :hash, `"(" ssl ")"`                    => none
+  :hash, `ssl "$(a "- ssl")"`                         => 1
+  :hash, "ssl\n\"$(a \"-\nssl\n\")\""                 => 3
+  :hash, `"$(a (b) ")" "- ssl")"`                     => 1
+  :hash, `"$(a \) "- ssl")"`                          => 1
+  :hash, `"$(a "-")" ssl "${b:-"-"}" ssl`             => none
+  :hash, `"\$(" ssl ")"`                              => none
+  :hash, `"(" ssl ")"`                                => none
 
-  // It ends early at a quote that nothing seems to close.
-  :hash, "\"a$(b\"\nssl"                  => none
-  :hash, "\"a$(b\"\nssl \"c\""            => none
-  :hash, "\"a$(b\"\nssl \"/c\""           => none
+  // A quote in it opens no string if nothing seems to close that.
+  :hash, "\"a$(b\"\nssl"                              => none
+  :hash, "\"a$(b\"\nssl \"c\""                        => none
+  :hash, "\"a$(b\"\nssl \"/c\""                       => none
+  :hash, "\"a$(b\"\n# 19\"\n\"#\{f(\"c\nssl\nd\")}\"" => 4
+
+  // A quote after a word runs to the next quote, or three run to the next three.
+  :hash, "$'a ssl\nb'"                                => 1
+  :hash, "$'a\\'\nssl\nb'"                            => 2
+  :hash, "f'''a' b'\nssl\n'''"                        => 2
+  :hash, "$'a\nb' ssl\nssl"                           => none
+  :hash, "r'a'\nssl\nIFS=$'\\n'"                      => none
+  :hash, "don't\n$a.' b\nssl\nc'"                     => 3
+  :hash, "O'Brien\n# users' files\nf'''- ssl\nb'''"   => 3
+
+  // It's an apostrophe if no quote seems to close it.
+  :hash, "O'Brien\nssl"                               => none
+  :hash, "O'Brien\nssl\nO'Neil users'"                => none
+  :hash, "l'été\nssl\nd'été"                          => none
+  :hash, "users'\nssl\nroot ['/a']"                   => none
+
+  // The grammar has the second of these strings inside out.
+  :hash, "$'a\n'\nb '\nssl\n'\n# it's"                => 4
 }
