@@ -593,6 +593,45 @@ test "a key in a long string that opens right after a word is in doubt" with sce
   })
 }
 
+test "a key in a string or a comment that opens after a comment's mark is in doubt" with scenarios {
+  with_tool(() => {
+    (style, text) = each(
+      ("hash", "[ $# -eq 0 ] && echo \"Usage:\nturn ssl off\nfirst\"\necho \"# done\"\n"),
+      ("c", "[ $# -eq 0 ] && echo \"Usage:\nturn ssl off\nfirst\"\necho \"# done\"\n"),
+      ("c", "#include \"a.conf\" /* was:\nssl on;\n*/\n"),
+      ("c", "url http://a; /* was:\nssl on;\n*/\n"),
+    )
+
+    expect_doubt(text, 2, style)
+  })
+}
+
+test "apostrophes, expansions and quotes in comments put no key in doubt" with scenarios {
+  with_tool(() => {
+    write_file("t/a", "# don't edit\nssl on;  # it's old\nname 'main';\n# won't last\n")
+    write_file("t/b", "owner O'Brien\nssl on\n")
+    write_file("t/c", "root \"$\{dir}/a\" ssl \"$(pwd)\";\n")
+    write_file("t/d", "listen 80; # a 19\" rack\nssl on;\nname \"main\";\n")
+    write_file("t/e", "[ $# -eq 0 ] && echo \"Usage\"\nssl on\necho \"done\"\n")
+    expect run_command("table t") == CommandResult {
+      stdout: ["a:2", "b:2", "c:1", "d:2", "e:2"].map(place => "t/{place}: ssl -> tls\n").join(""),
+      stderr: "would rewrite 5 keys in 5 files\n",
+    }
+  })
+}
+
+test "a glob or a closed comment after a comment's mark puts no key in doubt" with scenarios {
+  with_tool(() => {
+    write_file("t/a", "// see conf.d/*.conf\nssl on;\n")
+    write_file("t/b", "#include \"a.conf\" /* old */\nssl on;\n/* the end */\n")
+    write_file("t/c", "url \"http://a\"; /* was:\nssl on;\n*/ ssl off;\n")
+    expect run_command("--comments c table t") == CommandResult {
+      stdout: "t/a:2: ssl -> tls\nt/b:2: ssl -> tls\nt/c:3: ssl -> tls\n",
+      stderr: "would rewrite 3 keys in 3 files\n",
+    }
+  })
+}
+
 test "a file that's refused for another reason too keeps that message" with scenarios {
   with_tool(() => {
     (rest, message) = each(
