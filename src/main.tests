@@ -740,6 +740,40 @@ test "no key is rewritten in a string that opens right after a word" (
   with_tool(() => expect_kept(before, prefixed.text.replace("TEXT", message.text), after))
 }
 
+// The starts of lines that have a comment's mark, but no comment.
+table Lead | text: Str {
+  count    | "[ $# -eq 0 ] && echo"
+  lengths  | `echo ${#a} ${#b}`
+  include  | `#include "a.conf"`
+  spaced   | "# define MESSAGE"
+  color    | "color: #fff; owner: O'Brien; note:"
+  url      | "url http://a;"
+}
+
+// Strings and comments that span lines, where TEXT stands for more of what they hold.
+table Enclosure   | text: Str {
+  double          | "\"Usage:\nTEXT\""
+  single          | "'Usage:\nTEXT'"
+  prefixed        | "$'Usage:\nTEXT'"
+  triple          | "\"\"\"Usage: \"a\"\nTEXT.\"\"\""
+  ends_after_mark | "\"Usage:\nTEXT #5\""
+  before_another  | "\"Usage:\nTEXT\"; echo \"# done\""
+  block           | "/* was:\nTEXT */"
+  block_with_glob | "/* it's\nTEXT conf.d/*.conf\n*/"
+}
+
+test "no key is rewritten in a string or a comment that opens after a comment's mark" (
+  before: [Everyday],
+  lead: Lead,
+  enclosure: Enclosure,
+  message: Message,
+  after: [Everyday],
+) with scenarios {
+  with_tool(() => {
+    expect_kept(before, "{lead.text} {enclosure.text.replace("TEXT", message.text)}", after)
+  })
+}
+
 // One stray mark may open a string that another closes, so a file has just one of the two kinds.
 test "a file of everyday lines is migrated" (lines: [Everyday]) with scenarios {
   with_tool(() => {
