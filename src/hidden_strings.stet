@@ -1,5 +1,5 @@
-// Finds rewrites that may be in a string which the grammar doesn't see. The text can't settle that,
-// so it's read a second time, and whatever may be such a string is taken for one.
+// Finds rewrites that may be in a string or a comment which the grammar doesn't see. The text can't
+// settle that, so it's read a second time, and whatever may be one is taken for one.
 import ./migration { Rewrite }
 import ./syntax { CommentStyle, State, next_state }
 
@@ -33,6 +33,28 @@ fn string_end(text: [u8], start: Int) -> Int? {
   if text[start..end].has('\n') and seems_to_open(text, at, end) { none } else { end }
 }
 
+// The `/*` of conf.d/*.conf opens nothing.
+fn opens_block(text: [u8], at: Int) -> Bool {
+  text[at..].starts_with("/*") and not has_letter_or_digit_at(text, at - 1)
+}
+
+// Where a block comment would end that opens at `start`. Returns none if none opens there, or if
+// the next `*/` is another one's.
+fn block_end(text: [u8], start: Int) -> Int? {
+  if not opens_block(text, start) { return none }
+  for at in start + 2..text.size {
+    if text[at..].starts_with("*/") { return at + 2 }
+    if opens_block(text, at) { return none }
+  }
+
+  none
+}
+
+// Whether the quote at `at` isn't like those of `don't`, `19"`, `\"` and ``this''.
+fn may_open_in_comment(text: [u8], at: Int) -> Bool {
+  not has_letter_or_digit_at(text, at - 1) and text[at - 1] != '\\' and text[at - 1] != text[at]
+}
+
 // The brackets and backticks that would close the substitutions that are open, innermost last.
 type Substitutions { closers: List<u8> = [] }
 
@@ -53,10 +75,18 @@ fn Substitutions.read(edit self, before: [u8], byte: u8) {
 }
 
 // If something may start at `at` that the grammar doesn't see, returns where it ends.
-fn hidden_end(state: State, substitutions: Substitutions, text: [u8], at: Int) -> Int? {
+fn hidden_end(
+  style: CommentStyle,
+  state: State,
+  substitutions: Substitutions,
+  text: [u8],
+  at: Int,
+) -> Int? {
   match (state, text[at]) {
     (:in_double, '"') if substitutions.is_open() => string_end(text, at)
     (:in_word, '\'') => string_end(text, at)
+    (:line_comment, '"' | '\'') if may_open_in_comment(text, at) => string_end(text, at)
+    (:line_comment, '/') if style is :c => block_end(text, at)
     else => none
   }
 }
@@ -73,7 +103,7 @@ pub fn first_line_number(style: CommentStyle, text: [u8], rewrites: [Rewrite]) -
   var state = State.start, substitutions = Substitutions {}, at = 0, doubted_to = 0
   for rewrite in rewrites {
     while at < rewrite.start {
-      if hidden_end(state, substitutions, text, at) is some(end) {
+      if hidden_end(style, state, substitutions, text, at) is some(end) {
         doubted_to = max(doubted_to, end)
 
         // A stray mark mustn't use up a later quote, which may open a real string.

@@ -39,4 +39,20 @@ test line_in_doubt {
 
   // The grammar has the second of these strings inside out.
   :hash, "$'a\n'\nb '\nssl\n'\n# it's"                => 4
+
+  // A quote or a `/*` in a line comment runs to its closing mark.
+  :hash, "a # \"b\" 'c\nssl\nd'"                      => 2
+  :ini, "a; b \"c\nssl\nd\""                          => 2
+  :c, "a://b /* c\nssl\n*/"                           => 2
+  :hash, "# /* a\nssl\n*/"                            => none
+  :c, "# /* a\nb\n*/ ssl"                             => none
+  :hash, "# \"a\n# b\" 19\"\nssl"                     => none
+
+  // It opens nothing if it's placed as in prose or a path, or if nothing seems to close it.
+  :hash, "# 19\"\nssl\n# 21\""                        => none
+  :hash, "# ``a''\nssl\n# ``b''"                      => none
+  :hash, "# \\\"\nssl\n# a\""                         => none
+  :c, "# a/*\nssl\n\"*/5\""                           => none
+  :hash, "# \"a\nssl\nb \"$c\""                       => none
+  :c, "# /* a\nssl\n/* b */"                          => none
 }
