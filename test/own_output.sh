@@ -38,3 +38,41 @@ for save in overwrite through_tee append append_report append_notes; do
     done
   done
 done
+
+# The rest have a tree whose report would come between its two files.
+tree_around_report() {
+  rm -rf t
+  mkdir t
+  printf 'ssl on\n' | tee t/a > t/z
+  for number in $(seq 100); do printf 'port 1\n' > "t/b$number"; done
+}
+
+expect_whole_report() {
+  test "$(cat t/a t/z)" = "$(printf 'tls on\ntls on')"
+  test "$(echo t/*.bak*)" = 't/a.bak t/z.bak'
+  printf 't/a:1: ssl -> tls\nt/z:1: ssl -> tls\nrewrote 2 keys in 2 files\n' | diff - "$1"
+}
+
+# tee empties the dry run's report either before the tree is listed, or after.
+for delay in 0 0 0 0 0 0 0 0 0 0 0.01 0.1; do
+  echo "tee over an earlier report, after $delay s"
+  tree_around_report
+  "$PROGRAM" table t 2> /dev/null | tee t/report > /dev/null
+  "$PROGRAM" --write table t 2>&1 | { sleep $delay; tee t/report; } > /dev/null
+  expect_whole_report t/report
+done
+
+# After 10 s, a run says that it's waiting, so its report isn't empty when the tree is listed. Here
+# that note has an old key, and t/0 has its turn before anything else is printed.
+echo 'tee while waiting for another run'
+tree_around_report
+printf 'ssl tls\nlock mutex\n' > table
+flock t sh -c ': > locked; sleep 12' &
+until [ -e locked ]; do sleep 0.1; done
+"$PROGRAM" --write table t 2>&1 | tee t/0 t/report > /dev/null
+wait
+for log in t/0 t/report; do
+  head -n 1 $log | grep -q '^waiting for the lock on t: '
+  tail -n +2 $log > rest
+  expect_whole_report rest
+done
