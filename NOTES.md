@@ -19,6 +19,7 @@
 13. A rule with a place rewrites its key everywhere in that place, and nowhere else. A rule with no place rewrites it wherever it's a whole word.
 14. With `--ignore-case`, a key that would be rewritten as the table spells it is rewritten in any other case too. Without it, case matters everywhere.
 15. The report spells each old word as the file did, and a replacement is written as the table spells it.
+16. A run never migrates a line of its own report.
 
 ## Other rules that a user would notice
 - If a file ends inside a string or a block comment, and has an old key standing by itself anywhere, even out of its place, it's left alone and counts as an error. The line that's named is where the last string opened, so the stray quote may be earlier.
@@ -38,7 +39,7 @@
 - A backslash doesn't escape a `;` or a `{`. The last backslash on a line continues it even if it follows another, and doesn't if a space follows it.
 - A directive has to follow its `<` or `</` directly. A statement that begins with a string or a path, such as `"ssl" on` or `ssl/a on`, has no directive and no values.
 - Hidden files, such as .htaccess, are migrated. Any file whose name ends in `.bak` or `.bak.N` counts as a backup. The files in a folder with such a name are migrated.
-- The run's own output isn't migrated if it's saved in the tree by `>`, by `>>`, or by `tee` into a new file. An earlier run's report is an ordinary file, and so is one that `tee -a` adds to. A file that's empty when the tree is listed is left out.
+- The run's own output is skipped with no note, and so is a file that's empty when the tree is listed. A file that ends like a report, and whose time is in the future, is taken for the run's own output.
 - A link's target is migrated only if it's in the tree under its own name. TREE itself may be a link.
 - A rewritten file keeps its permissions and group, and under root its owner, but loses any setuid, setgid or sticky bit. Hard links to it keep the old text, unless they're in the tree too.
 - A backup has the original's modification time, belongs to whoever ran the command, and may have a narrower mode. So restore one by copying it over the file.
@@ -47,5 +48,5 @@
 - Each file is replaced whole or not at all, but an interrupted run may leave some files migrated and others not. Running it again finishes the job.
 - With `--write`, a file's rewrites are printed once it has been replaced. If the run is killed or its pipe is closed just then, only its backup shows them.
 - If the disk fails just after a file's rename, the file counts as an error, and is also named as `rewritten, but its rewrites couldn't all be listed`. If it can't be read back either, only the error names it.
-- A file that someone edits during the run is left alone and counts as an error, unless the edit comes in the instant before it's replaced. It may still get a backup.
+- A file with rewrites that someone edits once the tree has been listed is left alone and counts as an error, unless the edit comes in the instant before it's replaced. It may still get a backup. A dry run counts it too, if the edit comes before its turn.
 - Runs with `--write` on the same tree take turns.

@@ -7,6 +7,7 @@ import ./doubts
 import ./grammar
 import ./hidden_strings
 import ./migration { Migrator, Rewrite }
+import ./own_output
 import ./renames
 import ./syntax { CommentStyle }
 import ./tree
@@ -140,6 +141,12 @@ fn read_unless_binary(path: Path, size: Int) -> List<u8>? {
   if contents.has(0) { none } else { contents }
 }
 
+spec fn was_as_listed(top: Path, entry: io.WalkEntry) -> Bool {
+  last own_output.has_changed(path, listed) returned false
+    and top.inside(entry.name) == path
+    and listed == entry.stat
+}
+
 // Returns the file's rewrites, which have been saved if `write` is true.
 fn migrate_file(
   migrator: Migrator,
@@ -147,9 +154,10 @@ fn migrate_file(
   entry: io.WalkEntry,
   write: Bool,
   long_strings: Bool,
+  run_start: Moment,
 ) -> Findings {
-  // Backups, binaries and things that aren't regular files have no rewrites. Any other file either
-  // fails or has all of those that `migrate` finds, with or without --write.
+  // Backups, binaries, the run's own output and things that aren't regular files have no rewrites.
+  // Any other file either fails or has all of those that `migrate` finds, with or without --write.
   spec is_read = entry.stat.kind is :file and not backups.is_backup_name(entry.name)
   claim if succeeds and not is_read { result.rewrites.is_empty() }
   claim if succeeds and is_read {
@@ -158,7 +166,7 @@ fn migrate_file(
     }
       or any io.read(from, _) returned contents {
         top.inside(entry.name) == from
-          and if contents.has(0) {
+          and if contents.has(0) or own_output.is_being_written(from, _, _) returned true {
             result.rewrites.is_empty()
           } else {
             not is_untrusted(migrator, contents, long_strings)
@@ -167,6 +175,18 @@ fn migrate_file(
           }
       }
   }
+
+  claim before own_output.is_being_written(path, _, _) {
+    last io.read(from, _) returned contents
+      and from == path
+      and own_output.looks_like_output(contents)
+  }
+
+  // A file has rewrites, or is replaced, only if it was found to be as it was listed. That's looked
+  // at after it's read, so it can't hold anything that the run has printed since.
+  claim if succeeds and not result.rewrites.is_empty() { was_as_listed(top, entry) }
+  claim before backups.replace_file { was_as_listed(top, entry) }
+  claim before own_output.has_changed(path, _) { io.read(path, _) returned _ }
 
   claim if succeeds and write and not result.rewrites.is_empty() { backups.replace_file returned _ }
 
@@ -214,6 +234,12 @@ fn migrate_file(
     return Findings {}
   }
 
+  if own_output.looks_like_output(original)
+      and migrator.is_mentioned_in(original)
+      and own_output.is_being_written(path, entry.stat, run_start) {
+    return Findings {}
+  }
+
   survey = syntax.survey(migrator.style, original)
 
   // A stray quote turns the strings after it inside out, so no rewrite could be trusted.
@@ -240,6 +266,11 @@ fn migrate_file(
   if hidden_strings.first_line_number(migrator.style, original, migrated.rewrites)
       is some(line_number) {
     fail not_migrated(entry, line_number, key_in_doubt)
+  }
+
+  // Someone may be editing the file, or saving the run's output there in some other form.
+  if not migrated.rewrites.is_empty() and own_output.has_changed(path, entry.stat) {
+    fail io.error(path, :changed)
   }
 
   if write and not migrated.rewrites.is_empty() {
@@ -293,7 +324,7 @@ spec fn files_with_rewrites() -> Int {
 // A file or folder that fails doesn't stop the others from being migrated.
 fn run(options: Options) -> Totals {
   // Each entry in the listing of TREE gets one turn, in order.
-  claim before migrate_file(_, folder, entry, write, long_strings) {
+  claim before migrate_file(_, folder, entry, write, long_strings, _) {
     folder == options.tree.path()
       and write == options.write
       and long_strings == options.long_strings
@@ -307,7 +338,7 @@ fn run(options: Options) -> Totals {
 
   // What's printed is the list of the file that has just had its turn, under that file's name.
   claim before print_rewrites(table, path, printed) {
-    last migrate_file(used, folder, entry, _, _) returned found
+    last migrate_file(used, folder, entry, _, _, _) returned found
       and table == used.table
       and folder.inside(entry.name) == path
       and printed == found
@@ -337,12 +368,14 @@ fn run(options: Options) -> Totals {
         == listing.failures.size + migrate_file.calls.count(call => call.result is none)
   }
 
+  start = Clock.now()
   migrator = load_migrator(options.table_file.path(), options.comments, options.ignore_case)
   top = options.tree.path()
 
   // Runs that write take turns.
   _lock = if options.write { some(io.Folder.open_to_edit(top).lock()) } else { none }
   listing = tree.list(top, options.table_file.path())
+  own_output.wait_for_clock_tick(listing.entries)
   var totals = Totals { failures: listing.failures.size }
   for failure in listing.failures { warn(failure.unquoted()) }
 
@@ -353,7 +386,7 @@ fn run(options: Options) -> Totals {
     invariant totals.failures
       == listing.failures.size + migrate_file.calls.count(call => call.result is none)
 
-    found = migrate_file(migrator, top, entry, options.write, options.long_strings) catch e {
+    found = migrate_file(migrator, top, entry, options.write, options.long_strings, start) catch e {
       warn(match e {
         io.Error(failure) => failure.unquoted()
         Refusal(refusal) => refusal.message

@@ -187,7 +187,8 @@ test "a large file is binary wherever its NUL is, and is then never read whole"
   Fs.files["table"] = "ssl tls".bytes
 
   [entry] = io.walk("web", _ => true) else panic("web has one file")
-  found = migrate_file(load_migrator("table", :hash, false), "web", entry, false, false)
+  found =
+    migrate_file(load_migrator("table", :hash, false), "web", entry, false, false, Clock.now())
   expect found.rewrites.size == if nul_at is none { 1 } else { 0 }
   if nul_at is not none {
     expect Fs.read.calls.all(call => not (call.result is :ok(bytes) and bytes.size > mebibyte))
@@ -245,7 +246,7 @@ data Tee { name: ReportName, appends: Bool, delay: Milliseconds, lag: Millisecon
 fn Tee.save(self, process: scenarios.HostProcess) {
   scenarios.wait(Duration.from_ms(@delay))
   kept = if @appends { read_file(@name.path) else "" } else { "" }
-  var saved = read_file(@name.path)
+  var saved = if @appends { read_file(@name.path) } else { none }
   while process.exit_code() is none {
     output = "{kept}{process.stderr()}{process.stdout()}"
     if saved != output { write_file(@name.path, output) }
@@ -289,6 +290,18 @@ test "what a run prints while it waits its turn isn't migrated, but what it wait
     tee.save(process)
     expect process.stdout() == report and process.exit_code() == 0
     expect read_file("{tee.name.path}.bak") is none
+  })
+}
+
+test "output that's saved in another form counts as an edit, and is left alone" with scenarios {
+  with_tool(() => {
+    write_file("etc/z.log", "old")
+    process = scenarios.start_command(each("--write table etc", "table etc"))
+    while process.stdout().is_empty() { scenarios.wait(1ms) }
+    write_file("etc/z.log", "ssl became tls")
+    expect process.wait_for_exit(1m) == 1 and process.stdout() == report
+    expect process.stderr().starts_with("migrate-directives: etc/z.log: it has changed")
+    expect read_file("etc/z.log") == "ssl became tls" and read_file("etc/z.log.bak") is none
   })
 }
 
