@@ -6,6 +6,9 @@ import ./syntax { CommentStyle, State, next_state }
 const before_opening_quote = ascii_set(" \t=([")
 const after_closing_quote = ascii_set(" \t\r\n;,.)]}`")
 
+// Between double quotes or in a comment, these neither open nor close anything.
+const ordinary_bytes = ascii_set_where(byte => not "\"'`/*\\()\{}\n".has(byte))
+
 // A byte that isn't ASCII counts as a letter.
 fn has_letter_or_digit_at(text: [u8], at: Int) -> Bool {
   text.get(at) is some(byte) and (byte.is_letter() or byte.is_digit() or byte >= 0x80)
@@ -121,6 +124,7 @@ pub fn first_line_number(style: CommentStyle, text: [u8], rewrites: [Rewrite]) -
 
       state = next_state(style, state, text[at])
       at += 1
+      if state is :in_double | :line_comment | :block_comment { at = text.skip(at, ordinary_bytes) }
     }
 
     // A hidden string may also turn the later ones inside out.

@@ -56,3 +56,34 @@ test line_in_doubt {
   :hash, "# \"a\nssl\nb \"$c\""                       => none
   :c, "# /* a\nssl\n/* b */"                          => none
 }
+
+// These go together in any order, so most texts aren't well formed.
+const fragments = [
+  " ssl ",
+  "a",
+  " ",
+  "\n",
+  "\"",
+  "'",
+  "\\",
+  "#",
+  "/",
+  "*",
+  "$",
+  "(",
+  ")",
+  "\{",
+  "`",
+]
+
+test "whatever the text, a line in doubt has a key, and a mark before that" (
+  style: CommentStyle,
+  choices: [u8],
+) {
+  text = choices.map(choice => fragments[Int(choice) % fragments.size]).join("")
+  if line_in_doubt(style, text) is some(line_number) {
+    lines = text.lines()
+    expect lines[line_number - 1].contains(" ssl ")
+    expect lines[..line_number].any(line => line.has('"') or line.has('\'') or line.contains("/*"))
+  }
+}

@@ -40,6 +40,20 @@ test "$code" = 1
 test ! -s out
 grep -qF 'long/conf:1000001: not migrated, as a string spans lines' err
 
+# Each of a million marks may open a hidden string or comment. None is looked past again and again,
+# and the key in doubt is found after them all.
+mkdir hidden
+for mark in '"${" ' '"$(a"\n' "a'b\\n" '# /* \n' '# "a\n' '#\\" '; do
+  awk -v mark="$mark" 'BEGIN {
+    for (i = 0; i < 1000000; i++) printf "%s", mark
+    print "\nMSG=\"$(echo \"- old_1\")\""
+  }' > hidden/conf
+  code=0
+  "$PROGRAM" --write --comments c table hidden > out 2> err || code=$?
+  test "$code" = 1
+  grep -qF "hidden/conf:$(($(wc -l < hidden/conf))): not migrated, as an old key may be in" err
+done
+
 # Each of 2,000 hosts is renamed, and has its own replacement for the same value.
 awk 'BEGIN {
   for (i = 0; i < 2000; i++) print "old_" i, "newer_" i, "as directive\nyes on_" i, "in newer_" i
