@@ -1,7 +1,7 @@
 # Notes
 
 ## Open questions about the spec
-- With `--ignore-case`, should a rule that changes only case, such as `keepalive KeepAlive`, be allowed, to even out the spellings? For now it's refused as a cycle, since its replacement is its own old key in another case, and each later run would rewrite it again (rules 2 and 14). It still works without the option.
+None.
 
 ## Rules that must always hold
 1. No byte inside a quoted string or a comment is ever changed.
@@ -23,7 +23,8 @@
 
 ## Other rules that a user would notice
 - If a file ends inside a string or a block comment, and has an old key standing by itself anywhere, even out of its place, it's left alone and counts as an error. The line that's named is where the last string opened, so the stray quote may be earlier.
-- A file is also left alone, and counts as an error, if a key that would be rewritten is in doubt. That's when the key is between two quotes of a kind on its line, or after a comment's mark, and the line's quotes are unclear: one is an apostrophe or is escaped outside any string or comment, or a string runs on to another line or into a letter. So `O'Brien ssl O'Neil` is refused too. The first such line is named. Only the key's own line is looked at, so with `--long-strings`, a key in the middle of a long string that stray quotes turn inside out is rewritten.
+- A file is also left alone, and counts as an error, if a key that would be rewritten is in doubt. That's when the key is between two quotes of a kind on its line, or after a comment's mark, and the line's quotes are unclear: one is an apostrophe or is escaped outside any string or comment, or a string runs on to another line or into a letter. So `O'Brien ssl O'Neil` is refused too. The first such line is named. This rule looks only at the key's own line, so with `--long-strings`, a key in the middle of a long string that stray quotes turn inside out is rewritten.
+- A hidden string may turn the later strings inside out, so a key that comes after it may be in doubt too.
 - A refused file is one error. A string that's never closed is reported first, then a key in doubt by its own line, then a string that spans lines, and last the first key that may be in one of README.md's hidden strings.
 - A key stands by itself unless it touches another character that a key may have, or a path or a letter that isn't ASCII follows it. So the `ssl` of `/etc/ssl` counts toward a refusal, though it's never rewritten.
 - A single quote that directly follows a word is an apostrophe, as in `O'Brien`, and a quote after a backslash opens no string. `#` starts a comment even in the middle of a word.
