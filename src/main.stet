@@ -3,11 +3,10 @@ import cli
 import io
 import printf
 import ./backups
-import ./doubts
 import ./grammar
-import ./hidden_strings
 import ./migration { Migrator, Rewrite }
 import ./own_output
+import ./refusals { is_untrusted }
 import ./renames
 import ./syntax { CommentStyle }
 import ./tree
@@ -68,7 +67,6 @@ claim never uses print_rewrites except [run]
 
 const program = "migrate-directives"
 const piece_size = 1 << 20
-const key_in_doubt = "an old key may be in a string or a comment"
 
 // Why a table or a file was refused, as a message for the operator.
 data Refusal { message: Text }
@@ -103,19 +101,6 @@ fn load_migrator(path: Path, style: CommentStyle, ignore_case: Bool) -> Migrator
 
   Migrator.new(table, style)
     else fail Refusal { message: "{path.display()}: the table is too large" }
-}
-
-// Whether the text ends inside a string or a block comment and mentions an old key, has a rewrite
-// that's in doubt, or has an old key on or after the first line of a string that spans lines.
-// `long_strings` turns off the last of those alone.
-spec fn is_untrusted(migrator: Migrator, text: [u8], long_strings: Bool) -> Bool {
-  (grammar.unclosed_start(migrator.style, text) is not none
-      and migration.mentions_old_key(migrator.table, migrator.style, text, 1))
-    or doubts.first_line_number(migrator.style, text, migrator.migrate(text).rewrites) is not none
-    or hidden_strings.first_line_number(migrator.style, text, migrator.migrate(text).rewrites)
-      is not none
-    or (not long_strings
-      and migration.has_key_after_long_string(migrator.table, migrator.style, text))
 }
 
 // Looks through a file a piece at a time, since a disk image may not fit in memory.
@@ -235,38 +220,16 @@ fn migrate_file(
   }
 
   if own_output.looks_like_output(original)
-      and migrator.is_mentioned_in(original)
+      and refusals.has_old_key(migrator, original)
       and own_output.is_being_written(path, entry.stat, run_start) {
     return Findings {}
   }
 
-  survey = syntax.survey(migrator.style, original)
-
-  // A stray quote turns the strings after it inside out, so no rewrite could be trusted.
-  if survey.unclosed_line_number is some(line_number) and migrator.is_mentioned_in(original) {
-    fail not_migrated(entry, line_number, "a string or a comment is never closed")
+  migrated = refusals.migrate_if_trusted(migrator, original, long_strings) catch e {
+    fail not_migrated(entry, e.line_number, e.reason.message)
   }
 
-  migrated = migrator.migrate(original)
-  if doubts.first_line_number(migrator.style, original, migrated.rewrites) is some(line_number) {
-    fail not_migrated(entry, line_number, key_in_doubt)
-  }
-
-  // Two stray quotes read as one long string, and the text can't tell that from a real one.
-  if not long_strings
-      and survey.long_string_line_number is some(line_number)
-      and migrator.is_mentioned_in(original, from_line: line_number) {
-    fail not_migrated(
-      entry,
-      line_number,
-      "a string spans lines; if it's meant to, use --long-strings",
-    )
-  }
-
-  if hidden_strings.first_line_number(migrator.style, original, migrated.rewrites)
-      is some(line_number) {
-    fail not_migrated(entry, line_number, key_in_doubt)
-  }
+  proof refusals.rewrites_need_old_key(migrator, original)
 
   // Someone may be editing the file, or saving the run's output there in some other form.
   if not migrated.rewrites.is_empty() and own_output.has_changed(path, entry.stat) {

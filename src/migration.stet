@@ -95,7 +95,7 @@ fn Migrator.rename_for(self, found: multi_search.Match, edit reader: statements.
 }
 
 // Returns the leftmost old key that starts at or after `from`, and the longest one there.
-fn Migrator.next_match(self, text: [u8], from: Int) -> multi_search.Match? {
+pub fn Migrator.next_match(self, text: [u8], from: Int) -> multi_search.Match? {
   require 0 <= from <= text.size
   claim if result is none { has_no_match(@table, text, from, text.size) }
   claim if result is some(found) {
@@ -182,13 +182,6 @@ pub fn Migrator.migrate(self, text: [u8]) -> Migration {
 
   // The text changes just as the list says.
   claim result.text == with_rewrites(@table, text, result.rewrites)
-
-  // A text that doesn't mention an old key has no rewrites, however its quotes pair up.
-  claim result.rewrites.is_empty() or mentions_old_key(@table, @style, text, 1) by {
-    if result.rewrites.first() is some(first) {
-      due_key_stands_alone(@table, @style, text, first.start)
-    }
-  }
 
   var migrated = List<u8>(), rewrites = List<Rewrite>()
   var at = 0, state = State.start, line_number = 1
@@ -301,59 +294,4 @@ pub proof fn second_run_changes_nothing(migrator: Migrator, text: [u8]) {
 
   // With no old key left, the plain migration copies every byte.
   plain.keeps_up_to_date_text(migrator.table, migrator.style, first_context(), once)
-}
-
-// Whether an old key stands by itself on `from_line` or later.
-pub spec fn mentions_old_key(
-  table: Table,
-  style: CommentStyle,
-  text: [u8],
-  from_line: Int,
-) -> Bool {
-  is_mentioned_before(table, style, text, from_line, text.size)
-}
-
-spec fn is_mentioned_before(
-  table: Table,
-  style: CommentStyle,
-  text: [u8],
-  from_line: Int,
-  end: Int,
-) -> Bool {
-  any at in 0..min(end, text.size) {
-    line_at(text, at) >= from_line and any rename in table.renames {
-      grammar.stands_alone(style, text, at, rename.old_key, table.ignore_case)
-    }
-  }
-}
-
-// Whether an old key stands by itself on or after a line where a string runs on to the next.
-pub spec fn has_key_after_long_string(table: Table, style: CommentStyle, text: [u8]) -> Bool {
-  any at in 0..text.size {
-    grammar.runs_on_at(style, text, at) and mentions_old_key(table, style, text, line_at(text, at))
-  }
-}
-
-// Returns whether an old key stands by itself on `from_line` or later, even in a string or a
-// comment.
-pub fn Migrator.is_mentioned_in(self, text: [u8], from_line: Int = 1) -> Bool {
-  claim result == mentions_old_key(@table, @style, text, from_line)
-
-  var at = 0, line_number = 1
-  while @next_match(text, at) is some(found) {
-    invariant 0 <= at <= text.size and line_number == line_at(text, at)
-
-    // Nothing that has been passed over was a mention.
-    invariant not is_mentioned_before(@table, @style, text, from_line, at)
-
-    proof only_longest_stands_alone(@table, @style, text, from_line, at, found)
-    line_number += text[at..found.start].count(byte => byte == '\n')
-    prove text[found.start..found.end].count(byte => byte == '\n') == 0
-    follows_word = text.get(found.start - 1) is some(byte) and syntax.is_key_byte(byte)
-    stands_alone = not follows_word and syntax.key_may_end(@style, text[found.end..])
-    if stands_alone and line_number >= from_line { return true }
-    at = found.end
-  }
-
-  false
 }

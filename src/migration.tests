@@ -1,6 +1,6 @@
-const sample_table = "ssl tls\nssl_key ssl_private_key\nkey k\nlog log.file"
+pub const sample_table = "ssl tls\nssl_key ssl_private_key\nkey k\nlog log.file"
 
-fn migrator_for(
+pub fn migrator_for(
   table_text: Str,
   style: CommentStyle = :hash,
   ignore_case: Bool = false,
@@ -72,19 +72,6 @@ test "bytes that aren't UTF-8 are kept" {
 test "lines are counted inside strings and comments too" {
   rewrites = migrator_for(sample_table).migrate("ssl key\r\n# a\n\"b\n\"\n\nlog").rewrites
   expect rewrites.map(it => (it.line_number, it.rename_index)) == [(1, 0), (1, 2), (6, 3)]
-}
-
-test "a key is mentioned wherever it stands by itself" {
-  migrator = migrator_for(sample_table)
-  expect migrator.is_mentioned_in(each("ssl", `openssl "ssl`, "# log", "\u{feff}key"))
-  expect not migrator.is_mentioned_in(each("", "openssl", `"logs`))
-}
-
-test "a mention counts from the start of the given line" {
-  migrator = migrator_for(sample_table)
-  text = "key openssl\n\nssl # a\nssl_keys\n"
-  expect migrator.is_mentioned_in(text, from_line: each(1..=3))
-  expect not migrator.is_mentioned_in(text, from_line: each(4..=6))
 }
 
 // A file is built from these pieces, so the right answer is known without reading it back. Each

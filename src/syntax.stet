@@ -1,5 +1,4 @@
 // What the migrator knows of the configuration language: where its strings, comments and words are.
-import ./grammar
 
 // Returns whether the byte can be part of a key. `$` and `@` count, so that the variable `$ssl`
 // and the address `ssl@example.org` aren't mistaken for the key `ssl`.
@@ -130,58 +129,3 @@ pub fn key_may_end(style: CommentStyle, rest: [u8]) -> Bool {
     [next, ..] => not is_word_byte(next) and next != '/'
   }
 }
-
-// The lines that may have a stray quote: where a string or a block comment opens that's never
-// closed, and where the first string opens that runs on to the next line.
-pub data Survey { unclosed_line_number: Int?, long_string_line_number: Int? }
-
-pub fn survey(style: CommentStyle, text: [u8]) -> Survey {
-  claim match grammar.unclosed_start(style, text) {
-    some(start) => result.unclosed_line_number == grammar.line_at(text, start)
-    none => result.unclosed_line_number is none
-  }
-
-  claim every at in 0..text.size {
-    if grammar.runs_on_at(style, text, at) {
-      result.long_string_line_number is some(first) and first <= grammar.line_at(text, at)
-    }
-  }
-
-  claim if result.long_string_line_number is some(first) {
-    any at in 0..text.size {
-      grammar.runs_on_at(style, text, at) and grammar.line_at(text, at) == first
-    }
-  }
-
-  var state = State.start, opened_at = 0, runs_on_at: Int? = none
-  for at, byte in text {
-    invariant state == state_at(style, text, at)
-
-    // `opened_at` is the last place where the reader was outside strings and comments.
-    invariant 0 <= opened_at <= at and not state_at(style, text, opened_at).is_protected
-    invariant if state.is_protected {
-      every inside in opened_at + 1..=at { state_at(style, text, inside).is_protected }
-    }
-
-    // `runs_on_at` is the first LF inside a string.
-    invariant if runs_on_at is some(first) {
-      0 <= first < at and grammar.runs_on_at(style, text, first)
-    }
-
-    invariant every earlier in 0..(runs_on_at else at) {
-      not grammar.runs_on_at(style, text, earlier)
-    }
-
-    if not state.is_protected { opened_at = at }
-    if byte == '\n' and is_in_string(state) and runs_on_at is none { runs_on_at = at }
-    state = next_state(style, state, byte)
-  }
-
-  proof grammar.unclosed_agrees(style, text, opened_at)
-  Survey {
-    unclosed_line_number: if state.must_close { line_number_at(text, opened_at) } else { none },
-    long_string_line_number: runs_on_at.map(at => line_number_at(text, at)),
-  }
-}
-
-fn line_number_at(text: [u8], at: Int) -> Int { 1 + text[..at].count(byte => byte == '\n') }

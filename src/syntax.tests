@@ -65,34 +65,3 @@ test "a key ends where its word does, unless a path goes on" {
   expect not key_may_end(style, each("s", "_a", "-a", ".conf", "2", "@a", "é", "/a"))
   expect key_may_end(style, each("/* a */", "// a")) == (style is :c)
 }
-
-fn unclosed_line_number(style: CommentStyle, text: Str) -> Int? {
-  survey(style, text).unclosed_line_number
-}
-
-test unclosed_line_number {
-  :hash, "a \"b\"\n# it's" => none
-  :hash, "\"a\"\n\"b\nc"   => 2
-  :hash, "# a\n\n'"        => 3
-  :hash, `"a\"`            => 1
-  :hash, `'a\`             => 1
-  :hash, "a/*.conf"        => none
-  :c, "/**/\n/*\n*"        => 2
-}
-
-fn long_string_line_number(style: CommentStyle, text: Str) -> Int? {
-  survey(style, text).long_string_line_number
-}
-
-test long_string_line_number {
-  :hash, "\"a\"\n'b'\n"         => none
-  :hash, "# it's\n# it's\n"     => none
-  :hash, `"a\nb"`               => none
-  :hash, "a\n'b\nc'\n\"d\ne\""  => 2
-  :hash, "\"a\\\nb\""           => 1
-  :hash, "\r\n'a\\\r\nb'"       => 2
-  :hash, "/* it is\n \" */\n\"" => 2
-  :c, "/* it is\n \" */\n"      => none
-  :c, "/* a\nb */ \"c\nd\""     => 2
-  :ini, "; \"\n; \"\n"          => none
-}

@@ -41,13 +41,13 @@ proof fn search_reaches(
 }
 
 // Whether no old key starts in `from..to`, even as part of a word.
-spec fn has_no_match(table: Table, text: [u8], from: Int, to: Int) -> Bool {
+pub spec fn has_no_match(table: Table, text: [u8], from: Int, to: Int) -> Bool {
   every at in from..to {
     every index in 0..table.renames.size { not occurs_at(table, index, text, at) }
   }
 }
 
-spec fn is_longest_match(table: Table, text: [u8], found: multi_search.Match) -> Bool {
+pub spec fn is_longest_match(table: Table, text: [u8], found: multi_search.Match) -> Bool {
   0 <= found.index < table.renames.size
     and occurs_at(table, found.index, text, found.start)
     and found.end == found.start + table.renames[found.index].old_key.size
@@ -128,34 +128,5 @@ proof fn only_longest_applies(
     and syntax.is_key_end(style, text[found.end..])
   claim if plain.rename_due(table, style, text, found.start) is some(index) {
     is_word and table.renames[index].old_key == table.renames[found.index].old_key
-  }
-}
-
-// A shorter match is followed by a byte of the longest one, and a later one follows such a byte.
-proof fn only_longest_stands_alone(
-  table: Table,
-  style: CommentStyle,
-  text: [u8],
-  from_line: Int,
-  from: Int,
-  found: multi_search.Match,
-) {
-  require 0 <= from <= found.start, has_no_match(table, text, from, found.start)
-  require is_longest_match(table, text, found),
-    not is_mentioned_before(table, style, text, from_line, from)
-  claim is_mentioned_before(table, style, text, from_line, found.end)
-    == (line_at(text, found.start) >= from_line
-      and grammar.stands_alone(
-        style,
-        text,
-        found.start,
-        table.renames[found.index].old_key,
-        table.ignore_case,
-      ))
-}
-
-proof fn due_key_stands_alone(table: Table, style: CommentStyle, text: [u8], at: Int) {
-  claim if plain.rename_due(table, style, text, at) is some(index) {
-    grammar.stands_alone(style, text, at, table.renames[index].old_key, table.ignore_case)
   }
 }
