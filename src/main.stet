@@ -1,13 +1,14 @@
 // migrate-directives [--write] [--comments STYLE] [--long-strings] [--ignore-case] TABLE TREE
 import cli
 import io
-import printf
 import ./backups
+import ./binaries
 import ./grammar
-import ./migration { Migrator, Rewrite }
+import ./migration { Migrator }
 import ./own_output
 import ./refusals { is_untrusted }
 import ./renames
+import ./report { Findings, Refusal, Totals, print_rewrites, warn, warn_if_fails, warn_unlisted }
 import ./syntax { CommentStyle }
 import ./tree
 
@@ -65,25 +66,6 @@ claim never uses backups.replace_file except [migrate_file]
 claim never uses Stdout except [print_rewrites, cli.read, cli.report]
 claim never uses print_rewrites except [run]
 
-const program = "migrate-directives"
-const piece_size = 1 << 20
-
-// Why a table or a file was refused, as a message for the operator.
-data Refusal { message: Text }
-
-// A file's rewrites, and the text that they were found in. A file that's skipped has neither.
-data Findings { original: List<u8> = [], rewrites: List<Rewrite> = [] }
-
-type Totals { rewrites: Int = 0, files: Int = 0, failures: Int = 0 }
-
-fn warn(message: Str) {
-  io.print_error("{program}: {printf.replace_control_chars(message)}")
-}
-
-fn warn_unlisted(path: Path) {
-  warn("{path.display()}: rewritten, but its rewrites couldn't all be listed")
-}
-
 fn not_migrated(entry: io.WalkEntry, line_number: Int, reason: Str) -> Refusal {
   Refusal { message: "{entry.path.display()}:{line_number}: not migrated, as {reason}" }
 }
@@ -101,29 +83,6 @@ fn load_migrator(path: Path, style: CommentStyle, ignore_case: Bool) -> Migrator
 
   Migrator.new(table, style)
     else fail Refusal { message: "{path.display()}: the table is too large" }
-}
-
-// Looks through a file a piece at a time, since a disk image may not fit in memory.
-fn has_nul(path: Path, size: Int) -> Bool {
-  claim if succeeds and result {
-    io.open(path) returned _ and any io.File.read_exact returned some(piece) { piece.has(0) }
-  }
-
-  file = io.open(path)
-  for at in 0..size by piece_size {
-    // A file that has shrunk since it was listed is judged when it's read whole.
-    piece = file.read_exact(at, min(piece_size, size - at)) else return false
-    if piece.has(0) { return true }
-  }
-
-  false
-}
-
-// Returns none if the file is binary. `size` is what it had when it was listed.
-fn read_unless_binary(path: Path, size: Int) -> List<u8>? {
-  if size > piece_size and has_nul(path, size) { return none }
-  contents = io.read(path)
-  if contents.has(0) { none } else { contents }
 }
 
 spec fn was_as_listed(top: Path, entry: io.WalkEntry) -> Bool {
@@ -146,7 +105,7 @@ fn migrate_file(
   spec is_read = entry.stat.kind is :file and not backups.is_backup_name(entry.name)
   claim if succeeds and not is_read { result.rewrites.is_empty() }
   claim if succeeds and is_read {
-    any has_nul(from, _) returned true {
+    any binaries.has_nul(from, _) returned true {
       top.inside(entry.name) == from and result.rewrites.is_empty()
     }
       or any io.read(from, _) returned contents {
@@ -214,7 +173,7 @@ fn migrate_file(
   }
 
   path = tree.path_in(top, entry.name)
-  original = read_unless_binary(path, entry.stat.size) else {
+  original = binaries.read_unless_binary(path, entry.stat.size) else {
     warn("skipped {entry.path.display()}: it's binary")
     return Findings {}
   }
@@ -246,38 +205,6 @@ fn migrate_file(
   }
 
   Findings { original, rewrites: take migrated.rewrites }
-}
-
-// A line of the report, such as `etc/site.conf:12: ssl -> tls`. The old word is the file's own.
-spec fn line_of(table: renames.Table, file_name: [u8], original: [u8], rewrite: Rewrite) -> [u8] {
-  rename = table.renames.get(rewrite.rename_index) else return []
-  word = original.slice(rewrite.start, rewrite.start + rename.old_key.size) else return []
-  place = file_name + ":" + signed_decimal(rewrite.line_number)
-  place + ": " + word + " -> " + rename.new_key + "\n"
-}
-
-spec fn report_of(table: renames.Table, file_name: [u8], found: Findings) -> [u8] {
-  found.rewrites.flat_map(rewrite => line_of(table, file_name, found.original, rewrite))
-}
-
-fn print_rewrites(table: renames.Table, path: Path, found: Findings) {
-  claim if succeeds {
-    io.printed() == report_of(table, printf.replace_control_chars(path.display()), found)
-  }
-
-  file_name = printf.replace_control_chars(path.display())
-  io.with_stdout(
-    add => for rewrite in found.rewrites {
-      rename = table.renames[rewrite.rename_index]
-      add(concat([
-        "{file_name}:{rewrite.line_number}: ",
-        found.original[rewrite.start..rewrite.start + rename.old_key.size],
-        " -> ",
-        rename.new_key,
-        "\n",
-      ]))
-    }
-  )
 }
 
 spec fn files_with_rewrites() -> Int {
@@ -349,12 +276,9 @@ fn run(options: Options) -> Totals {
     invariant totals.failures
       == listing.failures.size + migrate_file.calls.count(call => call.result is none)
 
-    found = migrate_file(migrator, top, entry, options.write, options.long_strings, start) catch e {
-      warn(match e {
-        io.Error(failure) => failure.unquoted()
-        Refusal(refusal) => refusal.message
-      })
-
+    found = warn_if_fails(
+      () => migrate_file(migrator, top, entry, options.write, options.long_strings, start)
+    ) else {
       totals.failures += 1
       continue
     }
@@ -374,12 +298,6 @@ fn run(options: Options) -> Totals {
   totals
 }
 
-fn Totals.summary(self, write: Bool) -> Text {
-  work = "{@rewrites.with_noun("key", "keys")} in {@files.with_noun("file", "files")}"
-  errors = if @failures == 0 { "" } else { ", with {@failures.with_noun("error", "errors")}" }
-  if write { "rewrote {work}{errors}" } else { "would rewrite {work}{errors}" }
-}
-
 fn main() -> u8 {
   // The exit code is 0 just when the run finished and nothing failed.
   claim if run called {
@@ -397,16 +315,8 @@ fn main() -> u8 {
     last run(given) returned done and shown == done and write == given.write
   }
 
-  options = cli.read<Options>(program) catch e { return cli.report(e) }
-  totals = run(options) catch e {
-    warn(match e {
-      io.Error(failure) => failure.unquoted()
-      Refusal(refusal) => refusal.message
-    })
-
-    return 2
-  }
-
+  options = cli.read<Options>(report.program) catch e { return cli.report(e) }
+  totals = warn_if_fails(() => run(options)) else return 2
   io.print_error(totals.summary(options.write))
   if totals.failures == 0 { 0 } else { 1 }
 }

@@ -12,7 +12,7 @@ const main_before = "ssl on; # ssl\nname \"log\";\nlog off;\n"
 const main_after = "tls on; # ssl\nname \"log\";\nlog_file off;\n"
 const site_before = "\n\nssl off;\n"
 const site_after = "\n\ntls off;\n"
-const report = """
+const etc_report = """
   etc/main.conf:1: ssl -> tls
   etc/main.conf:3: log -> log_file
   etc/sites/a.conf:3: ssl -> tls
@@ -42,7 +42,7 @@ test "a dry run shows each rewrite with its file and line, and writes nothing" w
   with_tool(() => {
     stats = file_stats()
     expect run_command("table etc")
-      == CommandResult { stdout: report, stderr: "would rewrite 3 keys in 2 files\n" }
+      == CommandResult { stdout: etc_report, stderr: "would rewrite 3 keys in 2 files\n" }
     expect file_stats() == stats
   })
 }
@@ -51,7 +51,7 @@ test "--write replaces the files that have rewrites, and keeps a backup of each"
   with_tool(() => {
     plain = io.stat("etc/plain.conf")
     expect run_command("--write table etc")
-      == CommandResult { stdout: report, stderr: "rewrote 3 keys in 2 files\n" }
+      == CommandResult { stdout: etc_report, stderr: "rewrote 3 keys in 2 files\n" }
     expect read_file("etc/main.conf") == main_after
     expect read_file("etc/main.conf.bak") == main_before
     expect read_file("etc/sites/a.conf") == site_after
@@ -203,7 +203,7 @@ test "a file or a folder that can't be read doesn't stop the others" with scenar
     file_details.chmod("etc/{name}", 0)
     run = run_command("table etc")
     expect run.exit_code == 1
-    expect run.stdout.lines() == report.lines().filter(line => not line.starts_with(denied))
+    expect run.stdout.lines() == etc_report.lines().filter(line => not line.starts_with(denied))
     expect run.stderr.starts_with("migrate-directives: {denied}: access is denied\n")
     expect run.stderr.ends_with(" in 1 file, with 1 error\n")
   })
@@ -264,12 +264,12 @@ test "however its output is saved in the tree, a run does what it would have don
   with_tool(() => {
     // Until something has been added to it, an earlier report is an ordinary file.
     if has_earlier_report and not (tee.appends and tee.name is :first) {
-      write_file(tee.name.path, report)
+      write_file(tee.name.path, etc_report)
     }
 
     process = scenarios.start_command(if write { "--write table etc" } else { "table etc" })
     tee.save(process)
-    expect process.stdout() == report and process.exit_code() == 0
+    expect process.stdout() == etc_report and process.exit_code() == 0
     expect read_file("{tee.name.path}.bak") is none
   })
 }
@@ -288,7 +288,7 @@ test "what a run prints while it waits its turn isn't migrated, but what it wait
     _ = take lock
 
     tee.save(process)
-    expect process.stdout() == report and process.exit_code() == 0
+    expect process.stdout() == etc_report and process.exit_code() == 0
     expect read_file("{tee.name.path}.bak") is none
   })
 }
@@ -299,7 +299,7 @@ test "output that's saved in another form counts as an edit, and is left alone" 
     process = scenarios.start_command(each("--write table etc", "table etc"))
     while process.stdout().is_empty() { scenarios.wait(1ms) }
     write_file("etc/z.log", "ssl became tls")
-    expect process.wait_for_exit(1m) == 1 and process.stdout() == report
+    expect process.wait_for_exit(1m) == 1 and process.stdout() == etc_report
     expect process.stderr().starts_with("migrate-directives: etc/z.log: it has changed")
     expect read_file("etc/z.log") == "ssl became tls" and read_file("etc/z.log.bak") is none
   })
