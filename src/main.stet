@@ -2,13 +2,11 @@
 import cli
 import io
 import ./backups
-import ./binaries
-import ./grammar
+import ./file_migration { Job, migrate_file }
 import ./migration { Migrator }
 import ./own_output
-import ./refusals { is_untrusted }
 import ./renames
-import ./report { Findings, Refusal, Totals, print_rewrites, warn, warn_if_fails, warn_unlisted }
+import ./report { Refusal, Totals, print_rewrites, warn, warn_if_fails, warn_unlisted }
 import ./syntax { CommentStyle }
 import ./tree
 
@@ -66,10 +64,6 @@ claim never uses backups.replace_file except [migrate_file]
 claim never uses Stdout except [print_rewrites, cli.read, cli.report]
 claim never uses print_rewrites except [run]
 
-fn not_migrated(entry: io.WalkEntry, line_number: Int, reason: Str) -> Refusal {
-  Refusal { message: "{entry.path.display()}:{line_number}: not migrated, as {reason}" }
-}
-
 fn load_migrator(path: Path, style: CommentStyle, ignore_case: Bool) -> Migrator {
   claim if succeeds {
     result.style == style and any io.read_text(from, _) returned text {
@@ -85,128 +79,6 @@ fn load_migrator(path: Path, style: CommentStyle, ignore_case: Bool) -> Migrator
     else fail Refusal { message: "{path.display()}: the table is too large" }
 }
 
-spec fn was_as_listed(top: Path, entry: io.WalkEntry) -> Bool {
-  last own_output.has_changed(path, listed) returned false
-    and top.inside(entry.name) == path
-    and listed == entry.stat
-}
-
-// Returns the file's rewrites, which have been saved if `write` is true.
-fn migrate_file(
-  migrator: Migrator,
-  top: Path,
-  entry: io.WalkEntry,
-  write: Bool,
-  long_strings: Bool,
-  run_start: Moment,
-) -> Findings {
-  // Backups, binaries, the run's own output and things that aren't regular files have no rewrites.
-  // Any other file either fails or has all of those that `migrate` finds, with or without --write.
-  spec is_read = entry.stat.kind is :file and not backups.is_backup_name(entry.name)
-  claim if succeeds and not is_read { result.rewrites.is_empty() }
-  claim if succeeds and is_read {
-    any binaries.has_nul(from, _) returned true {
-      top.inside(entry.name) == from and result.rewrites.is_empty()
-    }
-      or any io.read(from, _) returned contents {
-        top.inside(entry.name) == from
-          and if contents.has(0) or own_output.is_being_written(from, _, _) returned true {
-            result.rewrites.is_empty()
-          } else {
-            not is_untrusted(migrator, contents, long_strings)
-              and result.original == contents
-              and result.rewrites == migrator.migrate(contents).rewrites
-          }
-      }
-  }
-
-  claim before own_output.is_being_written(path, _, _) {
-    last io.read(from, _) returned contents
-      and from == path
-      and own_output.looks_like_output(contents)
-  }
-
-  // A file has rewrites, or is replaced, only if it was found to be as it was listed. That's looked
-  // at after it's read, so it can't hold anything that the run has printed since.
-  claim if succeeds and not result.rewrites.is_empty() { was_as_listed(top, entry) }
-  claim before backups.replace_file { was_as_listed(top, entry) }
-  claim before own_output.has_changed(path, _) { io.read(path, _) returned _ }
-
-  claim if succeeds and write and not result.rewrites.is_empty() { backups.replace_file returned _ }
-
-  // The file that's replaced is the one that was read. It has rewrites, and gets its migrated text.
-  claim before backups.replace_file(folder, name, original, saved) {
-    name == entry.name
-      and any io.read(from, _) returned contents {
-        folder.inside(name) == from and contents == original
-      }
-      and any Migrator.migrate(_, text) returned migrated {
-        text == original and migrated.text == saved and not migrated.rewrites.is_empty()
-      }
-  }
-
-  // No untrusted file is replaced, nor is any that ends inside a string or a block comment.
-  claim before backups.replace_file(_, _, original, _) {
-    grammar.unclosed_start(migrator.style, original) is none
-      and not is_untrusted(migrator, original, long_strings)
-  }
-
-  // A file is refused for no other reason.
-  claim if fails Refusal(_) {
-    any io.read(from, _) returned contents {
-      top.inside(entry.name) == from and is_untrusted(migrator, contents, long_strings)
-    }
-  }
-
-  // No backup is migrated, even in a dry run.
-  claim if backups.is_backup_name(entry.name) { Migrator.migrate never called }
-
-  if backups.is_backup(entry.name) {
-    if write { backups.sync_earlier_run(top, entry.name) }
-    return Findings {}
-  }
-
-  if entry.stat.kind is not :file {
-    kind = if entry.stat.kind is :link { "a symbolic link" } else { "not a regular file" }
-    warn("skipped {entry.path.display()}: it's {kind}")
-    return Findings {}
-  }
-
-  path = tree.path_in(top, entry.name)
-  original = binaries.read_unless_binary(path, entry.stat.size) else {
-    warn("skipped {entry.path.display()}: it's binary")
-    return Findings {}
-  }
-
-  if own_output.looks_like_output(original)
-      and refusals.has_old_key(migrator, original)
-      and own_output.is_being_written(path, entry.stat, run_start) {
-    return Findings {}
-  }
-
-  migrated = refusals.migrate_if_trusted(migrator, original, long_strings) catch e {
-    fail not_migrated(entry, e.line_number, e.reason.message)
-  }
-
-  proof refusals.rewrites_need_old_key(migrator, original)
-
-  // Someone may be editing the file, or saving the run's output there in some other form.
-  if not migrated.rewrites.is_empty() and own_output.has_changed(path, entry.stat) {
-    fail io.error(path, :changed)
-  }
-
-  if write and not migrated.rewrites.is_empty() {
-    backups.replace_file(top, entry.name, original, migrated.text) catch e {
-      // The disk may have failed after the rename. If the file can't be read, `e` is all we know.
-      is_replaced = (io.read(path) == migrated.text) catch _ { false }
-      if is_replaced { warn_unlisted(path) }
-      fail e
-    }
-  }
-
-  Findings { original, rewrites: take migrated.rewrites }
-}
-
 spec fn files_with_rewrites() -> Int {
   migrate_file.calls.count(call => call.result is some(found) and not found.rewrites.is_empty())
 }
@@ -214,11 +86,11 @@ spec fn files_with_rewrites() -> Int {
 // A file or folder that fails doesn't stop the others from being migrated.
 fn run(options: Options) -> Totals {
   // Each entry in the listing of TREE gets one turn, in order.
-  claim before migrate_file(_, folder, entry, write, long_strings, _) {
-    folder == options.tree.path()
-      and write == options.write
-      and long_strings == options.long_strings
-      and last tree.list(folder, _) returned listing
+  claim before migrate_file(job, entry) {
+    job.top == options.tree.path()
+      and job.write == options.write
+      and job.long_strings == options.long_strings
+      and last tree.list(job.top, _) returned listing
       and listing.entries.get(migrate_file.calls.size) == entry
   }
 
@@ -228,9 +100,9 @@ fn run(options: Options) -> Totals {
 
   // What's printed is the list of the file that has just had its turn, under that file's name.
   claim before print_rewrites(table, path, printed) {
-    last migrate_file(used, folder, entry, _, _, _) returned found
-      and table == used.table
-      and folder.inside(entry.name) == path
+    last migrate_file(job, entry) returned found
+      and table == job.migrator.table
+      and job.top.inside(entry.name) == path
       and printed == found
   }
 
@@ -261,6 +133,7 @@ fn run(options: Options) -> Totals {
   start = Clock.now()
   migrator = load_migrator(options.table_file.path(), options.comments, options.ignore_case)
   top = options.tree.path()
+  job = Job { migrator, top, write: options.write, long_strings: options.long_strings, start }
 
   // Runs that write take turns.
   _lock = if options.write { some(io.Folder.open_to_edit(top).lock()) } else { none }
@@ -276,16 +149,14 @@ fn run(options: Options) -> Totals {
     invariant totals.failures
       == listing.failures.size + migrate_file.calls.count(call => call.result is none)
 
-    found = warn_if_fails(
-      () => migrate_file(migrator, top, entry, options.write, options.long_strings, start)
-    ) else {
+    found = warn_if_fails(() => migrate_file(job, entry)) else {
       totals.failures += 1
       continue
     }
 
     if found.rewrites.is_empty() { continue }
     path = tree.path_in(top, entry.name)
-    print_rewrites(migrator.table, path, found) catch e {
+    print_rewrites(job.migrator.table, path, found) catch e {
       // A closed pipe means that the reader has seen enough, and ends the program with 141.
       if options.write and e.reason is not :closed { warn_unlisted(path) }
       fail e

@@ -187,8 +187,9 @@ test "a large file is binary wherever its NUL is, and is then never read whole"
   Fs.files["table"] = "ssl tls".bytes
 
   [entry] = io.walk("web", _ => true) else panic("web has one file")
-  found =
-    migrate_file(load_migrator("table", :hash, false), "web", entry, false, false, Clock.now())
+  migrator = load_migrator("table", :hash, ignore_case: false)
+  job = Job { migrator, top: "web", write: false, long_strings: false, start: Clock.now() }
+  found = migrate_file(job, entry)
   expect found.rewrites.size == if nul_at is none { 1 } else { 0 }
   if nul_at is not none {
     expect Fs.read.calls.all(call => not (call.result is :ok(bytes) and bytes.size > mebibyte))
