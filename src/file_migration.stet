@@ -2,6 +2,7 @@
 import io
 import ./backups
 import ./binaries
+import ./edits
 import ./grammar
 import ./migration { Migrator }
 import ./own_output
@@ -13,7 +14,7 @@ import ./tree
 pub data Job { migrator: Migrator, top: Path, write: Bool, long_strings: Bool, start: Moment }
 
 spec fn was_as_listed(top: Path, entry: io.WalkEntry) -> Bool {
-  last own_output.has_changed(path, listed) returned false
+  last edits.has_changed(path, listed) returned false
     and top.inside(entry.name) == path
     and listed == entry.stat
 }
@@ -57,7 +58,7 @@ pub fn migrate_file(job: Job, entry: io.WalkEntry) -> Findings {
   // at after it's read, so it can't hold anything that the run has printed since.
   claim if succeeds and not result.rewrites.is_empty() { was_as_listed(job.top, entry) }
   claim before backups.replace_file { was_as_listed(job.top, entry) }
-  claim before own_output.has_changed(path, _) { io.read(path, _) returned _ }
+  claim before edits.has_changed(path, _) { io.read(path, _) returned _ }
 
   // With --write, a file that has rewrites is replaced.
   claim if succeeds and job.write and not result.rewrites.is_empty() {
@@ -98,7 +99,7 @@ pub fn migrate_file(job: Job, entry: io.WalkEntry) -> Findings {
   if not migrated.rewrites.is_empty() {
     // Someone may be editing the file, or saving the run's output there in some other form.
     path = tree.path_in(job.top, entry.name)
-    if own_output.has_changed(path, entry.stat) { fail io.error(path, :changed) }
+    if edits.has_changed(path, entry.stat) { fail io.error(path, :changed) }
     if job.write { save(job.top, entry.name, original, migrated.text) }
   }
 
@@ -124,11 +125,7 @@ fn read_unless_skipped(job: Job, entry: io.WalkEntry) -> List<u8>? {
     return none
   }
 
-  if own_output.looks_like_output(contents)
-      and refusals.has_old_key(job.migrator, contents)
-      and own_output.is_being_written(path, entry.stat, job.start) {
-    return none
-  }
+  if own_output.is_saved_by_tee(job.migrator, path, contents, entry.stat, job.start) { return none }
 
   contents
 }

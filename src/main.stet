@@ -2,9 +2,9 @@
 import cli
 import io
 import ./backups
+import ./edits
 import ./file_migration { Job, migrate_file }
 import ./migration { Migrator }
-import ./own_output
 import ./renames
 import ./report { Refusal, Totals, print_rewrites, warn, warn_if_fails, warn_unlisted }
 import ./syntax { CommentStyle }
@@ -138,7 +138,7 @@ fn run(options: Options) -> Totals {
   // Runs that write take turns.
   _lock = if options.write { some(io.Folder.open_to_edit(top).lock()) } else { none }
   listing = tree.list(top, options.table_file.path())
-  own_output.wait_for_clock_tick(listing.entries)
+  edits.wait_for_clock_tick(listing.entries)
   var totals = Totals { failures: listing.failures.size }
   for failure in listing.failures { warn(failure.unquoted()) }
 

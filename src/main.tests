@@ -19,7 +19,7 @@ const etc_report = """
 
   """
 
-fn with_tool(scene: fn()) {
+pub fn with_tool(scene: fn()) {
   scenarios.run(main, autostart: false, () => {
     write_file("table", "ssl tls\nlog log_file\n")
     write_file("etc/main.conf", main_before)

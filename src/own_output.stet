@@ -1,29 +1,55 @@
-// Tells whether a file in the tree is where `tee` saves this run's output. The run sees only a
-// pipe, so it goes by what the file holds, and by whether that's being written now.
+// Recognizes the run's own output, if that's saved in the tree, so that it's never migrated.
+//
+// - With `>` or `>>`, the system says which file it is, and the listing leaves that out.
+// - With `| tee`, the run sees only a pipe. If the file is still empty, the listing leaves it out.
+//   Otherwise it's skipped when its turn comes, if it ends like a run's output and is written
+//   during this run. An earlier run's report isn't, and is migrated.
+// - Output that a filter has put in another form isn't recognized. Like anyone's edit, it's noticed
+//   by edits.stet, and the file is left alone and counts as an error.
 import io
 import system { FileTime }
 import tasks
-
-// A file's time may stay the same if it's written twice within this long.
-const clock_tick = 20ms
+import ./edits { clock_tick, has_changed }
+import ./migration { Migrator }
+import ./refusals
+import ./report
 
 // How long after the run's start `tee` may open its file.
 const tee_delay = 1s
 
-// How a note, the summary and the library's note about a lock begin.
+// How the lines on standard error begin. The last is Stet's own, which `io.Folder.lock` prints.
 const note_starts = [
-  "migrate-directives: ",
-  "rewrote ",
-  "would rewrite ",
+  report.note_start,
+  report.write_summary_start,
+  report.dry_summary_start,
   "waiting for the lock on ",
 ]
 
-// Whether the line ends like `etc/site.conf:12: ssl -> tls`.
-fn is_report_line(line: [u8]) -> Bool {
-  (front, some(_)) = line.cut_last(' ') else return false
-  (place, some(_)) = (front.strip_suffix(" ->") else return false).cut_last(' ') else return false
-  (_, some(number)) = (place.strip_suffix(":") else return false).cut_last(':') else return false
-  number.parse_digits(10) is not none
+// What standard output and standard error lead to, where the system tells.
+pub fn stream_stats() -> List<io.Stat> {
+  stdout = io.stat("/dev/stdout") catch io.Error { reason: :denied, .. } { none }
+  stderr = io.stat("/dev/stderr") catch io.Error { reason: :denied, .. } { none }
+  [stdout, stderr].filter_map(stat => stat)
+}
+
+// Whether the listing should leave out this file. `streams` is what `stream_stats` returned. An
+// empty file may not be the output, but has nothing to migrate in any case.
+pub fn is_redirected_or_empty(streams: [io.Stat], listed: io.Stat) -> Bool {
+  streams.any(stream => stream.is_same_file(listed)) or (listed.kind is :file and listed.size == 0)
+}
+
+// Whether `tee` is saving this run's output in the file at `path`, which has just been read.
+// Finding out may take a wait, which a file with no old key is spared, since it can't be rewritten.
+pub fn is_saved_by_tee(
+  migrator: Migrator,
+  path: Path,
+  contents: [u8],
+  listed: io.Stat,
+  run_start: Moment,
+) -> Bool {
+  looks_like_output(contents)
+    and refusals.has_old_key(migrator, contents)
+    and is_being_written(path, listed, run_start)
 }
 
 // Whether the last whole line is one that some run might have printed.
@@ -33,27 +59,28 @@ pub fn looks_like_output(contents: [u8]) -> Bool {
   is_report_line(line) or note_starts.any(start => line.starts_with(start))
 }
 
-// Makes sure that a later write to any of these files changes its time, even if it keeps its size.
-pub fn wait_for_clock_tick(entries: [io.WalkEntry]) {
-  recently = FileTime.of(Clock.now() - clock_tick)
-  if entries.any(entry => entry.stat.modified > recently) { _ = tasks.sleep(clock_tick) }
+// Whether the line is like `etc/site.conf:12: ssl -> tls`, as `report.print_rewrites` prints it.
+// Only its end counts, since a file's name may have spaces and colons.
+fn is_report_line(line: [u8]) -> Bool {
+  last_fields(line, ' ', 4) is [place, _old_word, "->", _new_key]
+    and last_fields(place, ':', 3) is [_file_name, line_number, ""]
+    and line_number.parse_digits(10) is not none
 }
 
-// Whether the file has been written or removed since it was listed.
-pub fn has_changed(path: Path, listed: io.Stat) -> Bool {
-  claim if succeeds and not result {
-    any io.stat_no_follow(of) returned some(stat) {
-      of == path and stat.size == listed.size and stat.modified == listed.modified
-    }
+// The last `count` of the parts that `split` would give, or all of them if there are fewer. It
+// reads no more of a long line than it needs.
+fn last_fields(line: [u8], separator: u8, count: Int) -> List<[u8]> {
+  var start = line.size
+  for _ in 0..count {
+    start = line[..start].find_last(separator) else return line.split(separator).list()
   }
 
-  stat = io.stat_no_follow(path) else return true
-  stat.size != listed.size or stat.modified != listed.modified
+  line[start + 1..].split(separator).list()
 }
 
 // Whether the file is written during the run. If it hasn't been yet, `tee` gets a moment to catch
 // up.
-pub fn is_being_written(path: Path, listed: io.Stat, run_start: Moment) -> Bool {
+fn is_being_written(path: Path, listed: io.Stat, run_start: Moment) -> Bool {
   if listed.modified > FileTime.of(run_start) { return true }
   while not has_changed(path, listed) {
     if tasks.sleep(clock_tick) is not :woke

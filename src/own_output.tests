@@ -1,6 +1,6 @@
 import system { Disk, FakeDisk, Fs }
-
-with Fs, Disk, FileInfo, FileControl = FakeDisk.new()
+import server/scenarios { run_command, write_file }
+import ./main { with_tool }
 
 test looks_like_output {
   "t/a:1: ssl -> tls\n"                     => true
@@ -14,17 +14,20 @@ test looks_like_output {
   "# t/a:1: ssl -> tls\nssl on\n"           => false
 }
 
-test "a run waits for the clock to tick only if a file has just been written" {
-  io.save("a", "ssl")
-  entries = io.walk(".", _ => true)
-  start = Clock.now()
-  wait_for_clock_tick(entries)
-  ticked = Clock.now()
-  wait_for_clock_tick(entries)
-  expect ticked - start >= 20ms and Clock.now() == ticked
+test "each line that a run prints looks like output" with scenarios {
+  with_tool(() => {
+    write_file("t/a b:c", "ssl on\n")
+    write_file("t/binary", "\u{0}")
+    write_file("t/refused", "ssl \"on\n")
+    run = run_command(each("table t", "--write table t"))
+    lines = run.stdout.lines() + run.stderr.lines()
+    expect lines.size == 4
+    for line in lines { expect looks_like_output("{line}\n") }
+  })
 }
 
-test "however many earlier reports there are, they share one second of waiting" {
+test "however many earlier reports there are, they share one second of waiting"
+    with Fs, Disk, FileInfo, FileControl = FakeDisk.new() {
   io.save("report", "t/a:1: ssl -> tls\n")
   listed = io.stat("report") else panic("it has just been saved")
   _ = tasks.sleep(1s)

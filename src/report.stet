@@ -1,10 +1,16 @@
 // What a run prints: its rewrites on standard output, and its notes and summary on standard error.
+// own_output.stet has to recognize each of these lines, or a run could migrate its own report.
 import io
 import printf
 import ./migration { Rewrite }
 import ./renames
 
 pub const program = "migrate-directives"
+
+// Each line on standard error has to begin with one of these, for `own_output.note_starts`.
+pub const note_start = "{program}: "
+pub const write_summary_start = "rewrote "
+pub const dry_summary_start = "would rewrite "
 
 // Why a table or a file was refused, as a message for the operator.
 pub data Refusal { message: Text }
@@ -15,7 +21,7 @@ pub data Findings { original: List<u8> = [], rewrites: List<Rewrite> = [] }
 pub data Totals { rewrites: Int = 0, files: Int = 0, failures: Int = 0 }
 
 pub fn warn(message: Str) {
-  io.print_error("{program}: {printf.replace_control_chars(message)}")
+  io.print_error("{note_start}{printf.replace_control_chars(message)}")
 }
 
 pub fn warn_unlisted(path: Path) {
@@ -46,6 +52,7 @@ spec fn report_of(table: renames.Table, file_name: [u8], found: Findings) -> [u8
   found.rewrites.flat_map(rewrite => line_of(table, file_name, found.original, rewrite))
 }
 
+// If the form of these lines changes, `own_output.is_report_line` has to change with it.
 pub fn print_rewrites(table: renames.Table, path: Path, found: Findings) {
   claim if succeeds {
     io.printed() == report_of(table, printf.replace_control_chars(path.display()), found)
@@ -69,5 +76,6 @@ pub fn print_rewrites(table: renames.Table, path: Path, found: Findings) {
 pub fn Totals.summary(self, write: Bool) -> Text {
   work = "{@rewrites.with_noun("key", "keys")} in {@files.with_noun("file", "files")}"
   errors = if @failures == 0 { "" } else { ", with {@failures.with_noun("error", "errors")}" }
-  if write { "rewrote {work}{errors}" } else { "would rewrite {work}{errors}" }
+  start = if write { write_summary_start } else { dry_summary_start }
+  "{start}{work}{errors}"
 }

@@ -1,6 +1,7 @@
 // Finds the files of a tree that are to be migrated.
 import file_trees
 import io
+import ./own_output
 
 // Rewriting what's in these would damage the tree's history.
 const version_control_names = [".git", ".hg", ".svn"]
@@ -16,19 +17,11 @@ fn base_name(name: Str) -> Str {
 // skipped. `failures` has the folders that couldn't be read.
 pub data Listing { entries: List<io.WalkEntry>, failures: List<io.Error> }
 
-// What standard output and standard error lead to, where the system tells.
-fn output_stats() -> List<io.Stat> {
-  stdout = io.stat("/dev/stdout") catch io.Error { reason: :denied, .. } { none }
-  stderr = io.stat("/dev/stderr") catch io.Error { reason: :denied, .. } { none }
-  [stdout, stderr].filter_map(stat => stat)
-}
-
 // The table is left out, since migrating it would turn each of its lines into a cycle. So are the
-// run's own output, and the temporary files that a killed run may have left. An empty file has
-// nothing to migrate, and may be where `tee` is about to save that output.
+// run's own output, as far as a listing shows it, and temporary files that a killed run has left.
 pub fn list(top: Path, table_path: Path) -> Listing {
   table_stat = io.stat(table_path) else fail io.error(table_path, :missing)
-  own_files = [table_stat] + output_stats()
+  streams = own_output.stream_stats()
   var failures = List<io.Error>()
   var entries = io.walk(
     top,
@@ -38,8 +31,8 @@ pub fn list(top: Path, table_path: Path) -> Listing {
 
   entries.retain(entry => {
     entry.stat.kind is not :folder
-      and not own_files.any(own => own.is_same_file(entry.stat))
-      and not (entry.stat.kind is :file and entry.stat.size == 0)
+      and not table_stat.is_same_file(entry.stat)
+      and not own_output.is_redirected_or_empty(streams, entry.stat)
       and not is_version_control(entry.name)
       and not file_trees.is_unfinished(base_name(entry.name))
   })
