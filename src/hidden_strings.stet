@@ -1,12 +1,15 @@
-// Finds rewrites that may be in a string or a comment which the grammar doesn't see. The text can't
-// settle that, so it's read a second time, and whatever may be one is taken for one.
-import ./migration { Rewrite }
+// Looks for the strings and comments that the grammar doesn't see, by the rules in README.md. The
+// text can't settle where they are, so it's read a second time, and whatever may be one is taken
+// for one.
 import ./syntax { CommentStyle, State, next_state }
 
 const before_opening_quote = ascii_set(" \t=([")
 const after_closing_quote = ascii_set(" \t\r\n;,.)]}`")
 
-// Between double quotes or in a comment, these neither open nor close anything.
+// Between double quotes or in a comment, the reader passes over a run of these at once, for speed.
+// That's right only while none of them means anything there to `next_state`, `hidden_end`,
+// `Substitutions.read` or `Reader.read_byte`. So a mark that's added to those has to be listed
+// here.
 const ordinary_bytes = ascii_set_where(byte => not "\"'`/*\\()\{}\n".has(byte))
 
 // A byte that isn't ASCII counts as a letter.
@@ -23,7 +26,7 @@ fn seems_to_open(text: [u8], start: Int, end: Int) -> Bool {
 
 // Where a string would end that the quote at `start` opens, or three of them do. Returns none if
 // the next such mark doesn't look like a closing one, or if there isn't any.
-fn string_end(text: [u8], start: Int) -> Int? {
+fn guess_string_end(text: [u8], start: Int) -> Int? {
   triple = [text[start]; 3]
   mark = if text[start..].starts_with(triple) { triple[..] } else { triple[..1] }
   var at = start + mark.size
@@ -43,7 +46,7 @@ fn opens_block(text: [u8], at: Int) -> Bool {
 
 // Where a block comment would end that opens at `start`. Returns none if none opens there, or if
 // the next `*/` is another one's.
-fn block_end(text: [u8], start: Int) -> Int? {
+fn guess_block_end(text: [u8], start: Int) -> Int? {
   if not opens_block(text, start) { return none }
   for at in start + 2..text.size {
     if text[at..].starts_with("*/") { return at + 2 }
@@ -86,10 +89,10 @@ fn hidden_end(
   at: Int,
 ) -> Int? {
   match (state, text[at]) {
-    (:in_double, '"') if substitutions.is_open() => string_end(text, at)
-    (:in_word, '\'') => string_end(text, at)
-    (:line_comment, '"' | '\'') if may_open_in_comment(text, at) => string_end(text, at)
-    (:line_comment, '/') if style is :c => block_end(text, at)
+    (:in_double, '"') if substitutions.is_open() => guess_string_end(text, at)
+    (:in_word, '\'') => guess_string_end(text, at)
+    (:line_comment, '"' | '\'') if may_open_in_comment(text, at) => guess_string_end(text, at)
+    (:line_comment, '/') if style is :c => guess_block_end(text, at)
     else => none
   }
 }
@@ -101,35 +104,56 @@ fn may_be_stray(state: State, text: [u8], start: Int, end: Int) -> Bool {
   (state is :in_double or is_like_apostrophe) and text[start..end].has('\n')
 }
 
-// Returns the first line that has such a rewrite. `rewrites` are those of `text`, in order.
-pub fn first_line_number(style: CommentStyle, text: [u8], rewrites: [Rewrite]) -> Int? {
-  var state = State.start, substitutions = Substitutions {}, at = 0, doubted_to = 0
-  for rewrite in rewrites {
-    while at < rewrite.start {
-      if hidden_end(style, state, substitutions, text, at) is some(end) {
-        doubted_to = max(doubted_to, end)
+// The second reading of one text.
+pub type Reader {
+  style: CommentStyle,
+  text: [u8],
+  at: Int = 0,
+  state: State = :start,  // what the grammar makes of the text, without the hidden strings
+  substitutions: Substitutions = Substitutions {},
+  doubted_to: Int = 0,  // the furthest end of any hidden string or comment so far
+}
 
-        // A stray mark mustn't use up a later quote, which may open a real string.
-        if not may_be_stray(state, text, at, end) {
-          at = end
-          continue
-        }
-      }
+pub fn Reader.new(style: CommentStyle, text: [u8]) -> Reader { Reader { style, text } }
 
-      if state is :in_double {
-        substitutions.read(text[..at], text[at])
-      } else if text[at] == '\n' and at >= doubted_to {
-        substitutions.closers.clear()
-      }
-
-      state = next_state(style, state, text[at])
-      at += 1
-      if state is :in_double | :line_comment | :block_comment { at = text.skip(at, ordinary_bytes) }
-    }
-
-    // A hidden string may also turn the later ones inside out.
-    if rewrite.start < doubted_to or state.must_close { return rewrite.line_number }
+// Reads on to the key at `key_start`, and returns whether that may be in a string or a block
+// comment. Keys have to be asked about in order.
+pub fn Reader.may_hide(edit self, key_start: Int) -> Bool {
+  while @at < key_start {
+    if not @pass_hidden() { @read_byte() }
   }
 
-  none
+  // A hidden string may also turn the later ones inside out.
+  key_start < @doubted_to or @state.must_close
 }
+
+// If a hidden string or comment may start here, puts it in doubt. Returns whether the reader has
+// moved past it.
+fn Reader.pass_hidden(edit self) -> Bool {
+  end = hidden_end(@style, @state, @substitutions, @text, @at) else return false
+  @doubted_to = max(@doubted_to, end)
+
+  // A stray mark mustn't use up a later quote, which may open a real string.
+  if may_be_stray(@state, @text, @at, end) { return false }
+  @at = end
+  true
+}
+
+// Takes in one byte, and any ordinary ones that follow it between double quotes or in a comment.
+fn Reader.read_byte(edit self) {
+  byte = @text[@at]
+  if @state is :in_double {
+    @substitutions.read(@text[..@at], byte)
+  } else if byte == '\n' and @at >= @doubted_to {
+    // A substitution that's still open came from a stray mark, as in "pa$(word". If it were kept,
+    // the closing quote of every later string would seem to open a nested one. Before `doubted_to`,
+    // the line may be ending inside a nested string, so its substitution goes on.
+    @substitutions.closers.clear()
+  }
+
+  @state = next_state(@style, @state, byte)
+  @at += 1
+  if passes_quickly(@state) { @at = @text.skip(@at, ordinary_bytes) }
+}
+
+fn passes_quickly(state: State) -> Bool { state is :in_double | :line_comment | :block_comment }

@@ -4,7 +4,6 @@ part proofs/refusals
 import extra/multi_search
 import ./doubts
 import ./grammar { line_at }
-import ./hidden_strings
 import ./migration { Migration, Migrator, has_no_match, is_longest_match }
 import ./plain
 import ./renames { Table }
@@ -24,8 +23,9 @@ pub data Untrusted { line_number: Int, reason: Reason }
 pub spec fn is_untrusted(migrator: Migrator, text: [u8], long_strings: Bool) -> Bool {
   (grammar.unclosed_start(migrator.style, text) is not none
       and mentions_old_key(migrator.table, migrator.style, text, 1))
-    or doubts.first_line_number(migrator.style, text, migrator.migrate(text).rewrites) is not none
-    or hidden_strings.first_line_number(migrator.style, text, migrator.migrate(text).rewrites)
+    or doubts.first_line_with_unclear_quotes(migrator.style, text, migrator.migrate(text).rewrites)
+      is not none
+    or doubts.first_line_in_hidden_string(migrator.style, text, migrator.migrate(text).rewrites)
       is not none
     or (not long_strings and has_key_after_long_string(migrator.table, migrator.style, text))
 }
@@ -72,7 +72,8 @@ pub fn migrate_if_trusted(migrator: Migrator, text: [u8], long_strings: Bool) ->
   }
 
   migrated = migrator.migrate(text)
-  if doubts.first_line_number(migrator.style, text, migrated.rewrites) is some(line_number) {
+  if doubts.first_line_with_unclear_quotes(migrator.style, text, migrated.rewrites)
+      is some(line_number) {
     fail Untrusted { line_number, reason: :key_in_doubt }
   }
 
@@ -83,7 +84,7 @@ pub fn migrate_if_trusted(migrator: Migrator, text: [u8], long_strings: Bool) ->
     fail Untrusted { line_number, reason: :spans_lines }
   }
 
-  if hidden_strings.first_line_number(migrator.style, text, migrated.rewrites)
+  if doubts.first_line_in_hidden_string(migrator.style, text, migrated.rewrites)
       is some(line_number) {
     fail Untrusted { line_number, reason: :key_in_doubt }
   }
