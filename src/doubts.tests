@@ -1,4 +1,4 @@
-import ./migration { migrator_for }
+import ./helpers { migrator_for, text_from }
 
 fn rewrites_in(style: CommentStyle, text: Str) -> List<Rewrite> {
   migrator_for("ssl tls", style).migrate(text).rewrites
@@ -113,7 +113,7 @@ test "whatever the text, a line in doubt has a key, and a mark before that" (
   style: CommentStyle,
   choices: [u8],
 ) {
-  text = choices.map(choice => fragments[Int(choice) % fragments.size]).join("")
+  text = text_from(fragments, choices)
   if hidden_line(style, text) is some(line_number) {
     lines = text.lines()
     expect lines[line_number - 1].contains(" ssl ")

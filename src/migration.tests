@@ -1,12 +1,4 @@
-pub const sample_table = "ssl tls\nssl_key ssl_private_key\nkey k\nlog log.file"
-
-pub fn migrator_for(
-  table_text: Str,
-  style: CommentStyle = :hash,
-  ignore_case: Bool = false,
-) -> Migrator {
-  Migrator.new(renames.parse(table_text, ignore_case), style) else panic("the table is small")
-}
+import ./helpers { migrator_for, one_of, sample_table, text_from }
 
 fn migrated(text: Str) -> Text { migrator_for(sample_table).migrate(text).text.utf8_lossy() }
 
@@ -148,7 +140,7 @@ const fragments = [
 ]
 
 test "a second run changes nothing, whatever the text" (style: CommentStyle, choices: [u8]) {
-  text = choices.map(choice => fragments[Int(choice) % fragments.size]).join("")
+  text = text_from(fragments, choices)
   migrator = migrator_for(sample_table, style)
   once = migrator.migrate(text).text
   expect migrator.migrate(once) == Migration { text: once, rewrites: [] }
@@ -184,8 +176,6 @@ const gaps = [" ", "=", "\\\n", " \\\r\n ", " $\{", ` "a; { b" `, "/* a;\n */", 
 const ends = ["\n", "\r\n", ";", " \{", "\{ ", "\{\\\n", "# a \\\n", "// a\n"]
 
 data Statement { lead: u8, head: Head, values: List<(u8, Value)>, end: u8 }
-
-fn one_of(choices: [Str], choice: u8) -> Str { choices[Int(choice) % choices.size] }
 
 test "each word gets the replacement for its place" (file: [Statement]) {
   var before = "", after = ""
@@ -225,7 +215,7 @@ const statement_fragments = [
 ]
 
 test "a second run changes nothing when rules have places" (style: CommentStyle, choices: [u8]) {
-  text = choices.map(choice => one_of(statement_fragments, choice)).join("")
+  text = text_from(statement_fragments, choices)
   migrator = migrator_for(swapping_table, style)
   once = migrator.migrate(text).text
   expect migrator.migrate(once) == Migration { text: once, rewrites: [] }

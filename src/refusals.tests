@@ -1,4 +1,4 @@
-import ./migration { migrator_for, sample_table }
+import ./helpers { migrator_for, sample_table }
 
 test "a key is mentioned wherever it stands by itself" {
   migrator = migrator_for(sample_table)
