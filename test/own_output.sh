@@ -53,6 +53,13 @@ expect_whole_report() {
   printf 't/a:1: ssl -> tls\nt/z:1: ssl -> tls\nrewrote 2 keys in 2 files\n' | diff - "$1"
 }
 
+echo 'the report alone, through >'
+tree_around_report
+"$PROGRAM" --write table t > t/report 2> notes
+printf 't/a:1: ssl -> tls\nt/z:1: ssl -> tls\n' | diff - t/report
+cat t/report notes > both
+expect_whole_report both
+
 # tee empties the dry run's report either before the tree is listed, or after.
 for delay in 0 0 0 0 0 0 0 0 0 0 0.01 0.1; do
   echo "tee over an earlier report, after $delay s"

@@ -65,13 +65,6 @@ if printf 'ssl on;\n' 2> err > "$name"; then  # Some file systems refuse such a 
   printf 'ssl on;\n' | diff - "$name.bak"
 fi
 
-# A report that's saved in the tree isn't migrated, and has every rewrite.
-mkdir saved
-printf 'ssl on;\n' | tee saved/a > saved/z
-"$PROGRAM" --write table saved > saved/report 2> err
-printf 'saved/a:1: ssl -> tls\nsaved/z:1: ssl -> tls\n' | diff - saved/report
-test ! -e saved/report.bak
-
 # A file that's replaced is named even if its list is lost, and the run stops there.
 if [ -w /dev/full ]; then
   mkdir full
