@@ -19,9 +19,17 @@ const etc_report = """
 
   """
 
+// The machine has a table, and no tree. Most scenes write one of their own, in t.
 pub fn with_tool(scene: fn()) {
   scenarios.run(main, autostart: false, () => {
     write_file("table", "ssl tls\nlog log_file\n")
+    scene()
+  })
+}
+
+// The machine also has a small tree in etc, whose rewrites are those of `etc_report`.
+pub fn with_etc(scene: fn()) {
+  with_tool(() => {
     write_file("etc/main.conf", main_before)
     write_file("etc/plain.conf", "# ssl\nport 80;\n")
     write_file("etc/sites/a.conf", site_before)
@@ -29,7 +37,7 @@ pub fn with_tool(scene: fn()) {
   })
 }
 
-fn refusal(message: Str) -> CommandResult {
+fn refused_run(message: Str) -> CommandResult {
   CommandResult { exit_code: 2, stderr: "migrate-directives: {message}\n" }
 }
 
@@ -39,7 +47,7 @@ fn file_stats() -> List<(Text, io.Stat)> {
 }
 
 test "a dry run shows each rewrite with its file and line, and writes nothing" with scenarios {
-  with_tool(() => {
+  with_etc(() => {
     stats = file_stats()
     expect run_command("table etc")
       == CommandResult { stdout: etc_report, stderr: "would rewrite 3 keys in 2 files\n" }
@@ -48,7 +56,7 @@ test "a dry run shows each rewrite with its file and line, and writes nothing" w
 }
 
 test "--write replaces the files that have rewrites, and keeps a backup of each" with scenarios {
-  with_tool(() => {
+  with_etc(() => {
     plain = io.stat("etc/plain.conf")
     expect run_command("--write table etc")
       == CommandResult { stdout: etc_report, stderr: "rewrote 3 keys in 2 files\n" }
@@ -63,15 +71,15 @@ test "--write replaces the files that have rewrites, and keeps a backup of each"
 
 test "each rewrite has one line of the report, whatever the file is called" with scenarios {
   with_tool(() => {
-    write_file("web/a\nb", "log ssl ssl\n")
-    shown = "web/a\u{fffd}b"
-    expect run_command(each("table web", "table web/", "--write table web")).stdout
+    write_file("t/a\nb", "log ssl ssl\n")
+    shown = "t/a\u{fffd}b"
+    expect run_command(each("table t", "table t/", "--write table t")).stdout
       == "{shown}:1: log -> log_file\n{shown}:1: ssl -> tls\n{shown}:1: ssl -> tls\n"
   })
 }
 
 test "a second run writes nothing" with scenarios {
-  with_tool(() => {
+  with_etc(() => {
     expect run_command("--write table etc").exit_code == 0
     stats = file_stats()
     expect run_command("--write table etc")
@@ -83,10 +91,10 @@ test "a second run writes nothing" with scenarios {
 test "earlier backups are neither migrated nor overwritten" with scenarios {
   with_tool(() => {
     earlier = ["a.bak", "a.bak.2", "gone.bak", "gone.bak.10"]
-    for name in earlier { write_file("web/{name}", "ssl {name}") }
-    write_file("web/a", "ssl on")
-    expect run_command(each("table web", "--write table web")).stdout == "web/a:1: ssl -> tls\n"
-    for name in earlier { expect read_file("web/{name}") == "ssl {name}" }
+    for name in earlier { write_file("t/{name}", "ssl {name}") }
+    write_file("t/a", "ssl on")
+    expect run_command(each("table t", "--write table t")).stdout == "t/a:1: ssl -> tls\n"
+    for name in earlier { expect read_file("t/{name}") == "ssl {name}" }
   })
 }
 
@@ -104,7 +112,7 @@ test "a backup of the same size that can't be read doesn't block its file" with 
 }
 
 test "a file that can't be replaced isn't reported as rewritten" with scenarios {
-  with_tool(() => {
+  with_etc(() => {
     file_details.chmod("etc/main.conf", 0o444)
     expect run_command("--write table etc") == CommandResult {
       exit_code: 1,
@@ -118,16 +126,16 @@ test "a file that can't be replaced isn't reported as rewritten" with scenarios 
 }
 
 test "a table that's missing or has a chain is refused" with scenarios {
-  with_tool(() => {
+  with_etc(() => {
     write_file("chain", "a b\nb c\n")
     expect run_command("chain etc")
-      == refusal("chain:1: the replacements form a chain: a -> b -> c")
-    expect run_command("missing etc") == refusal("missing: no such file or folder")
+      == refused_run("chain:1: the replacements form a chain: a -> b -> c")
+    expect run_command("missing etc") == refused_run("missing: no such file or folder")
   })
 }
 
 test "--write takes a tree under each spelling that a dry run takes" with scenarios {
-  with_tool(() => {
+  with_etc(() => {
     top = each("etc/.", "./etc/./.", "etc/", "etc//", "etc/./", "etc/sites/..", "etc/sites/../.")
     dry_run = run_command("table {top}")
     expect dry_run.stderr == "would rewrite 3 keys in 2 files\n"
@@ -138,22 +146,22 @@ test "--write takes a tree under each spelling that a dry run takes" with scenar
 }
 
 test "a tree that's missing or isn't a folder is refused" with scenarios {
-  with_tool(() => {
+  with_etc(() => {
     command = each("table", "--write table")
-    expect run_command("{command} missing") == refusal("missing: no such file or folder")
-    expect run_command("{command} etc/main.conf") == refusal("etc/main.conf: it isn't a folder")
+    expect run_command("{command} missing") == refused_run("missing: no such file or folder")
+    expect run_command("{command} etc/main.conf") == refused_run("etc/main.conf: it isn't a folder")
   })
 }
 
 test "hidden files are migrated, but not the table, version control or binaries" with scenarios {
   with_tool(() => {
-    write_file("web/.htaccess", "ssl on\n")
-    write_file("web/table", "ssl tls\n")
-    write_file("web/a/.git/config", "ssl on\n")
-    write_file("web/logo.png", "ssl \u{0}")
-    expect run_command("web/table web") == CommandResult {
-      stdout: "web/.htaccess:1: ssl -> tls\n",
-      stderr: "migrate-directives: skipped web/logo.png: it's binary\n"
+    write_file("t/.htaccess", "ssl on\n")
+    write_file("t/table", "ssl tls\n")
+    write_file("t/a/.git/config", "ssl on\n")
+    write_file("t/logo.png", "ssl \u{0}")
+    expect run_command("t/table t") == CommandResult {
+      stdout: "t/.htaccess:1: ssl -> tls\n",
+      stderr: "migrate-directives: skipped t/logo.png: it's binary\n"
         + "would rewrite 1 key in 1 file\n",
     }
   })
@@ -161,18 +169,18 @@ test "hidden files are migrated, but not the table, version control or binaries"
 
 test "--write leaves version control, and the table under any name, as they are" with scenarios {
   with_tool(() => {
-    kept = ["web/.git", "web/a/.hg/hgrc", "web/b/.svn/c/entries", "web/table"]
+    kept = ["t/.git", "t/a/.hg/hgrc", "t/b/.svn/c/entries", "t/table"]
     for name in kept { write_file(name, "ssl tls\n") }
-    write_file("web/.gitignore", "ssl\n")
-    file_details.make_hard_link("web/table", "web/same_table")
-    file_details.make_symlink("web/table", "link")
-    expect run_command("--write link web") == CommandResult {
-      stdout: "web/.gitignore:1: ssl -> tls\n",
+    write_file("t/.gitignore", "ssl\n")
+    file_details.make_hard_link("t/table", "t/same_table")
+    file_details.make_symlink("t/table", "link")
+    expect run_command("--write link t") == CommandResult {
+      stdout: "t/.gitignore:1: ssl -> tls\n",
       stderr: "rewrote 1 key in 1 file\n",
     }
 
     for name in kept { expect read_file(name) == "ssl tls\n" }
-    expect io.read_text("web/same_table") == "ssl tls\n"
+    expect io.read_text("t/same_table") == "ssl tls\n"
   })
 }
 
@@ -183,12 +191,12 @@ test "a large file is binary wherever its NUL is, and is then never read whole"
   nul_at = each(none, 4, mebibyte - 1, mebibyte, size - 1)
   var contents = concat(["ssl", " ".repeat(size - 3)])
   if nul_at is some(at) { contents[at] = 0 }
-  Fs.files["web/a"] = contents
+  Fs.files["t/a"] = contents
   Fs.files["table"] = "ssl tls".bytes
 
-  [entry] = io.walk("web", _ => true) else panic("web has one file")
+  [entry] = io.walk("t", _ => true) else panic("the tree has one file")
   migrator = load_migrator("table", :hash, ignore_case: false)
-  job = Job { migrator, top: "web", write: false, long_strings: false, start: Clock.now() }
+  job = Job { migrator, top: "t", write: false, long_strings: false, start: Clock.now() }
   found = migrate_file(job, entry)
   expect found.rewrites.size == if nul_at is none { 1 } else { 0 }
   if nul_at is not none {
@@ -198,7 +206,7 @@ test "a large file is binary wherever its NUL is, and is then never read whole"
 }
 
 test "a file or a folder that can't be read doesn't stop the others" with scenarios {
-  with_tool(() => {
+  with_etc(() => {
     name = each("main.conf", "sites")
     denied = "etc/{name}"
     file_details.chmod("etc/{name}", 0)
@@ -212,20 +220,20 @@ test "a file or a folder that can't be read doesn't stop the others" with scenar
 
 // The dry run shows whether the file is migrated. Its backup is compared once a rerun has finished.
 test "after a kill, a power cut or a failing disk, another run finishes the job" with scenarios {
-  with_tool(() => check_all_or_nothing("--write table etc/sites", reads: ["table etc/sites"]))
+  with_etc(() => check_all_or_nothing("--write table etc/sites", reads: ["table etc/sites"]))
 }
 
 test "--write needn't be able to write the top of the tree" with scenarios {
   with_tool(() => {
-    write_file("web/sites/a", "ssl on")
-    file_details.chmod("web", 0o555)
-    expect run_command("--write table web").exit_code == 0
-    expect read_file("web/sites/a") == "tls on"
+    write_file("t/sites/a", "ssl on")
+    file_details.chmod("t", 0o555)
+    expect run_command("--write table t").exit_code == 0
+    expect read_file("t/sites/a") == "tls on"
   })
 }
 
 test "two runs that write act as if one ran after the other" with scenarios {
-  with_tool(() => {
+  with_etc(() => {
     write_file("other", "tls secure\nport listen\n")
     check_concurrent("--write table etc", each("--write table etc", "--write other etc"))
   })
@@ -262,7 +270,7 @@ test "however its output is saved in the tree, a run does what it would have don
   has_earlier_report: Bool,
   write: Bool,
 ) with scenarios {
-  with_tool(() => {
+  with_etc(() => {
     // Until something has been added to it, an earlier report is an ordinary file.
     if has_earlier_report and not (tee.appends and tee.name is :first) {
       write_file(tee.name.path, etc_report)
@@ -277,7 +285,7 @@ test "however its output is saved in the tree, a run does what it would have don
 
 test "what a run prints while it waits its turn isn't migrated, but what it waited for is"
     with scenarios {
-  with_tool(() => {
+  with_etc(() => {
     write_file("table", "ssl tls\nlog log_file\nlock mutex\n")
     lock = io.lock("etc/")
     process = scenarios.start_command("--write table etc")
@@ -295,7 +303,7 @@ test "what a run prints while it waits its turn isn't migrated, but what it wait
 }
 
 test "output that's saved in another form counts as an edit, and is left alone" with scenarios {
-  with_tool(() => {
+  with_etc(() => {
     write_file("etc/z.log", "old")
     process = scenarios.start_command(each("--write table etc", "table etc"))
     while process.stdout().is_empty() { scenarios.wait(1ms) }
@@ -464,15 +472,15 @@ test "an edit during a run is kept, unless it comes just before the rename" with
 test "a file with an old key and a string that's never closed is left alone" with scenarios {
   with_tool(() => {
     broken = "ssl on;\nname \"a;\nbanner \"use ssl here\";\n"
-    write_file("web/broken", broken)
-    write_file("web/README", "A 19\" rack has no old keys.\n")
-    expect run_command("--write table web") == CommandResult {
+    write_file("t/broken", broken)
+    write_file("t/README", "A 19\" rack has no old keys.\n")
+    expect run_command("--write table t") == CommandResult {
       exit_code: 1,
-      stderr: "migrate-directives: web/broken:3: not migrated, as a string or a comment is never closed\n"
+      stderr: "migrate-directives: t/broken:3: not migrated, as a string or a comment is never closed\n"
         + "rewrote 0 keys in 0 files, with 1 error\n",
     }
 
-    expect read_file("web/broken") == broken
+    expect read_file("t/broken") == broken
   })
 }
 
@@ -480,10 +488,10 @@ test "a file with an old key and a string that's never closed is left alone" wit
 test "a dry run reports an old key behind a mark that's never closed" with scenarios {
   with_tool(() => {
     (style, mark) = each(("hash", "'"), ("ini", "\""), ("c", "/*"))
-    write_file("web/a", "port 80\n{mark}\nssl on\n")
-    expect run_command("--comments {style} table web") == CommandResult {
+    write_file("t/a", "port 80\n{mark}\nssl on\n")
+    expect run_command("--comments {style} table t") == CommandResult {
       exit_code: 1,
-      stderr: "migrate-directives: web/a:2: not migrated, as a string or a comment is never closed\n"
+      stderr: "migrate-directives: t/a:2: not migrated, as a string or a comment is never closed\n"
         + "would rewrite 0 keys in 0 files, with 1 error\n",
     }
   })
@@ -499,12 +507,12 @@ test "a string or a comment is kept when the quotes could pair up another way" w
       (2, "root = \"C:\\www\\\"\nbanner = \"use ssl here\"\nlogs = \"C:\\logs\\\"\n"),
     )
 
-    write_file("web/a", text)
-    run = run_command(each("--write table web", "table web"))
-    expect read_file("web/a") == text
+    write_file("t/a", text)
+    run = run_command(each("--write table t", "table t"))
+    expect read_file("t/a") == text
     expect run.exit_code == 1 and run.stdout == ""
     expect run.stderr.lines().first()
-      == "migrate-directives: web/a:{line_number}: not migrated, as an old key may be in a string or a comment"
+      == "migrate-directives: t/a:{line_number}: not migrated, as an old key may be in a string or a comment"
   })
 }
 
@@ -629,9 +637,9 @@ test "a file is left alone, or has just its keys rewritten, as its writer meant 
 ) with scenarios {
   with_tool(() => {
     text = lines.map(line => line.text()).join("")
-    write_file("web/a", text)
-    run = run_command("--write table web")
-    migrated = read_file("web/a") else panic("the file is never removed")
+    write_file("t/a", text)
+    run = run_command("--write table t")
+    migrated = read_file("t/a") else panic("the file is never removed")
     expect migrated.count("use ssl here") == text.count("use ssl here")
     if run.exit_code != 0 { expect run.exit_code == 1 and migrated == text }
     if run.exit_code == 0 { expect migrated == text.replace("ssl on", "tls on") }
@@ -913,19 +921,19 @@ test "a file for nginx, BIND or an INI reader is migrated" with scenarios {
       ("--comments ini", ini_sample),
     )
 
-    write_file("web/a", sample.replace("KEY", "ssl"))
-    expect run_command("--write {options} table web").exit_code == 0
-    expect read_file("web/a") == sample.replace("KEY", "tls")
+    write_file("t/a", sample.replace("KEY", "ssl"))
+    expect run_command("--write {options} table t").exit_code == 0
+    expect read_file("t/a") == sample.replace("KEY", "tls")
   })
 }
 
 test "--comments says which comments the files have" with scenarios {
   with_tool(() => {
-    write_file("web/a", "// ssl\n; log\n# ssl\n")
-    expect run_command("table web").stdout == "web/a:1: ssl -> tls\nweb/a:2: log -> log_file\n"
-    expect run_command("--comments c table web").stdout == "web/a:2: log -> log_file\n"
-    expect run_command("--comments ini table web").stdout == "web/a:1: ssl -> tls\n"
-    expect run_command("--comments lua table web").exit_code == 2
+    write_file("t/a", "// ssl\n; log\n# ssl\n")
+    expect run_command("table t").stdout == "t/a:1: ssl -> tls\nt/a:2: log -> log_file\n"
+    expect run_command("--comments c table t").stdout == "t/a:2: log -> log_file\n"
+    expect run_command("--comments ini table t").stdout == "t/a:1: ssl -> tls\n"
+    expect run_command("--comments lua table t").exit_code == 2
   })
 }
 
@@ -1061,7 +1069,7 @@ test "two keys may swap in different places, in statements that span lines" with
 }
 
 test "a table is refused if its places aren't understood, or its rules clash" with scenarios {
-  with_tool(() => {
+  with_etc(() => {
     (text, message) = each(
       (
         "ssl tls as directive\nspdy http2 as value\n",
@@ -1082,7 +1090,7 @@ test "a table is refused if its places aren't understood, or its rules clash" wi
     )
 
     write_file("table", text)
-    expect run_command("table etc") == refusal(message)
+    expect run_command("table etc") == refused_run(message)
   })
 }
 
@@ -1230,7 +1238,7 @@ test "--ignore-case refuses a place in capitals, and rules that clash in another
 
     write_file("table", text)
     write_file("t/a.conf", "SSL on\n")
-    expect run_command("--ignore-case table t") == refusal(message)
+    expect run_command("--ignore-case table t") == refused_run(message)
   })
 }
 
