@@ -469,15 +469,43 @@ test "an edit during a run is kept, unless it comes just before the rename" with
   })
 }
 
+pub const never_closed = "a string or a comment is never closed"
+pub const in_doubt = "an old key may be in a string or a comment"
+pub const spans_lines = "a string spans lines; if it's meant to, use --long-strings"
+
+// `place` is a file and a line, such as t/a:1.
+pub fn refusal_note(place: Str, reason: Str) -> Text {
+  "migrate-directives: {place}: not migrated, as {reason}\n"
+}
+
+// A file with this text is left alone, with or without --write, and another is migrated.
+pub fn expect_refused(text: Str, line_number: Int, reason: Str, options: Str = "") {
+  (write, verb) = each(("", "would rewrite"), ("--write", "rewrote"))
+  write_file("t/a", text)
+  write_file("t/z", "ssl on\n")
+  expect run_command("{write} {options} table t") == CommandResult {
+    exit_code: 1,
+    stdout: "t/z:1: ssl -> tls\n",
+    stderr: refusal_note("t/a:{line_number}", reason) + "{verb} 1 key in 1 file, with 1 error\n",
+  }
+
+  expect read_file("t/a") == text and not io.exists("t/a.bak")
+}
+
+// It's refused for a key in doubt, with or without --long-strings.
+pub fn expect_doubt(text: Str, line_number: Int, style: Str = "hash") {
+  expect_refused(text, line_number, in_doubt, "{each("", "--long-strings")} --comments {style}")
+}
+
 test "a file with an old key and a string that's never closed is left alone" with scenarios {
   with_tool(() => {
     broken = "ssl on;\nname \"a;\nbanner \"use ssl here\";\n"
     write_file("t/broken", broken)
     write_file("t/README", "A 19\" rack has no old keys.\n")
-    expect run_command("--write table t") == CommandResult {
+    (command, verb) = each(("table t", "would rewrite"), ("--write table t", "rewrote"))
+    expect run_command(command) == CommandResult {
       exit_code: 1,
-      stderr: "migrate-directives: t/broken:3: not migrated, as a string or a comment is never closed\n"
-        + "rewrote 0 keys in 0 files, with 1 error\n",
+      stderr: refusal_note("t/broken:3", never_closed) + "{verb} 0 keys in 0 files, with 1 error\n",
     }
 
     expect read_file("t/broken") == broken
@@ -485,15 +513,10 @@ test "a file with an old key and a string that's never closed is left alone" wit
 }
 
 // The stray mark hides the key, which would otherwise be passed over in silence.
-test "a dry run reports an old key behind a mark that's never closed" with scenarios {
+test "an old key behind a mark that's never closed is reported" with scenarios {
   with_tool(() => {
     (style, mark) = each(("hash", "'"), ("ini", "\""), ("c", "/*"))
-    write_file("t/a", "port 80\n{mark}\nssl on\n")
-    expect run_command("--comments {style} table t") == CommandResult {
-      exit_code: 1,
-      stderr: "migrate-directives: t/a:2: not migrated, as a string or a comment is never closed\n"
-        + "would rewrite 0 keys in 0 files, with 1 error\n",
-    }
+    expect_refused("port 80\n{mark}\nssl on\n", 2, never_closed, "--comments {style}")
   })
 }
 
@@ -507,12 +530,7 @@ test "a string or a comment is kept when the quotes could pair up another way" w
       (2, "root = \"C:\\www\\\"\nbanner = \"use ssl here\"\nlogs = \"C:\\logs\\\"\n"),
     )
 
-    write_file("t/a", text)
-    run = run_command(each("--write table t", "table t"))
-    expect read_file("t/a") == text
-    expect run.exit_code == 1 and run.stdout == ""
-    expect run.stderr.lines().first()
-      == "migrate-directives: t/a:{line_number}: not migrated, as an old key may be in a string or a comment"
+    expect_doubt(text, line_number)
   })
 }
 
@@ -533,7 +551,6 @@ const stray_doubles = """
   """
 
 const long_banner = "ssl on;\nbanner \"we use\nssl here\n\";\nssl off;\n"
-const spans_lines = "not migrated, as a string spans lines; if it's meant to, use --long-strings"
 
 test "a file is left alone if an old key is on or after a line where a string runs on"
     with scenarios {
@@ -545,17 +562,7 @@ test "a file is left alone if an old key is on or after a line where a string ru
       (2, "port 1;\nssl \"first \\\nlast\";\nbanner \"one\ntwo\";\n"),
     )
 
-    (command, verb) = each(("table t", "would rewrite"), ("--write table t", "rewrote"))
-    write_file("t/a.conf", text)
-    write_file("t/b.conf", "ssl on\n")
-    expect run_command(command) == CommandResult {
-      exit_code: 1,
-      stdout: "t/b.conf:1: ssl -> tls\n",
-      stderr: "migrate-directives: t/a.conf:{line_number}: {spans_lines}\n"
-        + "{verb} 1 key in 1 file, with 1 error\n",
-    }
-
-    expect read_file("t/a.conf") == text and not io.exists("t/a.conf.bak")
+    expect_refused(text, line_number, spans_lines)
   })
 }
 
@@ -585,17 +592,12 @@ test "the other refusals come before that of a long string, and --long-strings k
     with scenarios {
   with_tool(() => {
     (line_number, reason, text) = each(
-      (3, "an old key may be in a string or a comment", "banner \"one\ntwo\";\nx = b'a ssl b'\n"),
-      (2, "a string or a comment is never closed", "ssl on;\nbanner \"one\ntwo;\n"),
-      (3, "a string or a comment is never closed", "'one\ntwo' ssl on;\nbanner \"three;\n"),
+      (3, in_doubt, "banner \"one\ntwo\";\nx = b'a ssl b'\n"),
+      (2, never_closed, "ssl on;\nbanner \"one\ntwo;\n"),
+      (3, never_closed, "'one\ntwo' ssl on;\nbanner \"three;\n"),
     )
 
-    write_file("t/a.conf", text)
-    expect run_command(each("table t", "--long-strings table t")) == CommandResult {
-      exit_code: 1,
-      stderr: "migrate-directives: t/a.conf:{line_number}: not migrated, as {reason}\n"
-        + "would rewrite 0 keys in 0 files, with 1 error\n",
-    }
+    expect_refused(text, line_number, reason, each("", "--long-strings"))
   })
 }
 
@@ -645,24 +647,6 @@ test "a file is left alone, or has just its keys rewritten, as its writer meant 
     if run.exit_code == 0 { expect migrated == text.replace("ssl on", "tls on") }
     if lines.all(line => line.any_phrase.is_clear) { expect run.exit_code == 0 }
   })
-}
-
-const in_doubt = "not migrated, as an old key may be in a string or a comment"
-
-// The file is left alone, with or without --write and --long-strings, and another is migrated.
-fn expect_doubt(text: Str, line_number: Int, style: Str = "hash") {
-  (write, verb) = each(("", "would rewrite"), ("--write ", "rewrote"))
-  long_strings = each("", "--long-strings ")
-  write_file("t/a", text)
-  write_file("t/z", "ssl on\n")
-  expect run_command("{write}{long_strings}--comments {style} table t") == CommandResult {
-    exit_code: 1,
-    stdout: "t/z:1: ssl -> tls\n",
-    stderr: "migrate-directives: t/a:{line_number}: {in_doubt}\n"
-      + "{verb} 1 key in 1 file, with 1 error\n",
-  }
-
-  expect read_file("t/a") == text and not io.exists("t/a.bak")
 }
 
 test "a key in a string that's nested in another is in doubt" with scenarios {
@@ -730,14 +714,13 @@ test "a glob or a closed comment after a comment's mark puts no key in doubt" wi
 
 test "a file that's refused for another reason too keeps that message" with scenarios {
   with_tool(() => {
-    (rest, message) = each(
-      ("banner \"open\n", "2: not migrated, as a string or a comment is never closed"),
-      ("x = b'a ssl b'\n", "2: {in_doubt}"),
-      ("banner \"one\ntwo\" ssl\n", "2: {spans_lines}"),
+    (rest, reason) = each(
+      ("banner \"open\n", never_closed),
+      ("x = b'a ssl b'\n", in_doubt),
+      ("banner \"one\ntwo\" ssl\n", spans_lines),
     )
 
-    write_file("t/a", `MSG="$(printf "- ssl")"` + "\n{rest}")
-    expect run_command("table t").stderr.lines().first() == "migrate-directives: t/a:{message}"
+    expect_refused(`MSG="$(printf "- ssl")"` + "\n{rest}", 2, reason)
   })
 }
 
@@ -978,8 +961,8 @@ test "a key that's out of place isn't in doubt, but counts toward the other refu
     expect run_command("table t") == CommandResult {
       exit_code: 1,
       stdout: "t/b.conf:2: ssl -> tls\n",
-      stderr: "migrate-directives: t/a.conf:1: {spans_lines}\n"
-        + "migrate-directives: t/c.conf:2: not migrated, as a string or a comment is never closed\n"
+      stderr: refusal_note("t/a.conf:1", spans_lines)
+        + refusal_note("t/c.conf:2", never_closed)
         + "would rewrite 1 key in 1 file, with 2 errors\n",
     }
   })
@@ -1209,19 +1192,18 @@ test "with --ignore-case, an old key in any case counts toward a refusal" with s
     write_file("t/b.conf", "Ssl on\n")
     write_file("t/c.conf", "owner O'Brien SSL O'Neil\n")
     write_file("t/d.conf", "banner \"open\nSSL on\n")
-    refusals = "migrate-directives: t/c.conf:1: not migrated, as an old key may be in a string or a comment\n"
-      + "migrate-directives: t/d.conf:1: not migrated, as a string or a comment is never closed\n"
+    notes = refusal_note("t/c.conf:1", in_doubt) + refusal_note("t/d.conf:1", never_closed)
     expect run_command("--ignore-case table t") == CommandResult {
       exit_code: 1,
       stdout: "t/b.conf:1: Ssl -> tls\n",
-      stderr: "migrate-directives: t/a.conf:1: {spans_lines}\n"
-        + "{refusals}would rewrite 1 key in 1 file, with 3 errors\n",
+      stderr: refusal_note("t/a.conf:1", spans_lines)
+        + "{notes}would rewrite 1 key in 1 file, with 3 errors\n",
     }
 
     expect run_command("--ignore-case --long-strings table t") == CommandResult {
       exit_code: 1,
       stdout: "t/b.conf:1: Ssl -> tls\n",
-      stderr: "{refusals}would rewrite 1 key in 1 file, with 2 errors\n",
+      stderr: "{notes}would rewrite 1 key in 1 file, with 2 errors\n",
     }
 
     expect run_command("table t") == CommandResult { stderr: "would rewrite 0 keys in 0 files\n" }
