@@ -7,6 +7,7 @@ import unix { Stderr }
 import server/scenarios {
   CommandResult, check_all_or_nothing, check_concurrent, read_file, run_command, write_file,
 }
+import ./scenes/refusals { in_doubt, never_closed, refusal_note, spans_lines }
 
 const main_before = "ssl on; # ssl\nname \"log\";\nlog off;\n"
 const main_after = "tls on; # ssl\nname \"log\";\nlog_file off;\n"
@@ -466,402 +467,6 @@ test "an edit during a run is kept, unless it comes just before the rename" with
     expect outcomes.count(outcome => outcome is :lost) == 5
     outcomes.dedup()
     expect outcomes == [:migrated_too, :file_left_alone, :lost, :made_afterward]
-  })
-}
-
-pub const never_closed = "a string or a comment is never closed"
-pub const in_doubt = "an old key may be in a string or a comment"
-pub const spans_lines = "a string spans lines; if it's meant to, use --long-strings"
-
-// `place` is a file and a line, such as t/a:1.
-pub fn refusal_note(place: Str, reason: Str) -> Text {
-  "migrate-directives: {place}: not migrated, as {reason}\n"
-}
-
-// A file with this text is left alone, with or without --write, and another is migrated.
-pub fn expect_refused(text: Str, line_number: Int, reason: Str, options: Str = "") {
-  (write, verb) = each(("", "would rewrite"), ("--write", "rewrote"))
-  write_file("t/a", text)
-  write_file("t/z", "ssl on\n")
-  expect run_command("{write} {options} table t") == CommandResult {
-    exit_code: 1,
-    stdout: "t/z:1: ssl -> tls\n",
-    stderr: refusal_note("t/a:{line_number}", reason) + "{verb} 1 key in 1 file, with 1 error\n",
-  }
-
-  expect read_file("t/a") == text and not io.exists("t/a.bak")
-}
-
-// It's refused for a key in doubt, with or without --long-strings.
-pub fn expect_doubt(text: Str, line_number: Int, style: Str = "hash") {
-  expect_refused(text, line_number, in_doubt, "{each("", "--long-strings")} --comments {style}")
-}
-
-test "a file with an old key and a string that's never closed is left alone" with scenarios {
-  with_tool(() => {
-    broken = "ssl on;\nname \"a;\nbanner \"use ssl here\";\n"
-    write_file("t/broken", broken)
-    write_file("t/README", "A 19\" rack has no old keys.\n")
-    (command, verb) = each(("table t", "would rewrite"), ("--write table t", "rewrote"))
-    expect run_command(command) == CommandResult {
-      exit_code: 1,
-      stderr: refusal_note("t/broken:3", never_closed) + "{verb} 0 keys in 0 files, with 1 error\n",
-    }
-
-    expect read_file("t/broken") == broken
-  })
-}
-
-// The stray mark hides the key, which would otherwise be passed over in silence.
-test "an old key behind a mark that's never closed is reported" with scenarios {
-  with_tool(() => {
-    (style, mark) = each(("hash", "'"), ("ini", "\""), ("c", "/*"))
-    expect_refused("port 80\n{mark}\nssl on\n", 2, never_closed, "--comments {style}")
-  })
-}
-
-// Each of these has an even number of stray quotes, or none, so no string is left open at its end.
-test "a string or a comment is kept when the quotes could pair up another way" with scenarios {
-  with_tool(() => {
-    (line_number, text) = each(
-      (1, "$message = $name.'please use ssl here';\n"),
-      (2, "ssl on\nMESSAGE=$'use ssl here'\n"),
-      (3, "RewriteCond $query (<|>|'|%0A)\nssl on\n# don't turn ssl off\n"),
-      (2, "root = \"C:\\www\\\"\nbanner = \"use ssl here\"\nlogs = \"C:\\logs\\\"\n"),
-    )
-
-    expect_doubt(text, line_number)
-  })
-}
-
-const stray_singles = """
-  RewriteCond %\{QUERY_STRING} (<|') [NC]
-  ssl on
-  RewriteCond %\{HTTP_REFERER} (<|') [NC]
-
-  """
-
-const stray_doubles = """
-  RewriteCond %\{QUERY_STRING} (<|") [NC]
-  Msg "first
-  use ssl here
-  last"
-  RewriteCond %\{HTTP_REFERER} (<|") [NC]
-
-  """
-
-const long_banner = "ssl on;\nbanner \"we use\nssl here\n\";\nssl off;\n"
-
-test "a file is left alone if an old key is on or after a line where a string runs on"
-    with scenarios {
-  with_tool(() => {
-    (line_number, text) = each(
-      (1, stray_singles),
-      (1, stray_doubles),
-      (2, long_banner),
-      (2, "port 1;\nssl \"first \\\nlast\";\nbanner \"one\ntwo\";\n"),
-    )
-
-    expect_refused(text, line_number, spans_lines)
-  })
-}
-
-test "a long block comment, or a long string after the last old key, is no error" with scenarios {
-  with_tool(() => {
-    write_file("t/a.conf", "/* one\n   two */\nssl on;\nbanner \"first\nlast\";\nssl_key k;\n")
-    expect run_command("--comments c table t") == CommandResult {
-      stdout: "t/a.conf:3: ssl -> tls\n",
-      stderr: "would rewrite 1 key in 1 file\n",
-    }
-  })
-}
-
-test "--long-strings trusts a string that spans lines" with scenarios {
-  with_tool(() => {
-    write_file("t/a.conf", long_banner)
-    expect run_command("--write --long-strings table t") == CommandResult {
-      stdout: "t/a.conf:1: ssl -> tls\nt/a.conf:5: ssl -> tls\n",
-      stderr: "rewrote 2 keys in 1 file\n",
-    }
-
-    expect read_file("t/a.conf") == "tls on;\nbanner \"we use\nssl here\n\";\ntls off;\n"
-  })
-}
-
-test "the other refusals come before that of a long string, and --long-strings keeps them"
-    with scenarios {
-  with_tool(() => {
-    (line_number, reason, text) = each(
-      (3, in_doubt, "banner \"one\ntwo\";\nx = b'a ssl b'\n"),
-      (2, never_closed, "ssl on;\nbanner \"one\ntwo;\n"),
-      (3, never_closed, "'one\ntwo' ssl on;\nbanner \"three;\n"),
-    )
-
-    expect_refused(text, line_number, reason, each("", "--long-strings"))
-  })
-}
-
-// What an operator might write on a line. Each `use ssl here` is in a string or a comment, whatever
-// the migrator's grammar makes of it.
-table Phrase    | text: Str                | is_clear: Bool {
-  key           | "ssl on"                 | true
-  double_quoted | `"use ssl here"`         | true
-  single_quoted | `'use ssl here'`         | true
-  with_quotes   | `"it's \" use ssl here"` | true
-  prefixed      | `r'use ssl here'`        | false
-  joined        | `$a.' use ssl here '`    | false
-  with_double   | `$'a " use ssl here'`    | false
-  apostrophe    | "O'Brien"                | false
-  pattern       | "(<|')"                  | false
-  inches        | `19"`                    | false
-  windows_path  | `"C:\www\"`              | false
-  long_double   | "\"a\nuse ssl here\nb\"" | false
-  long_single   | "'a\\\nuse ssl here\nb'" | false
-}
-
-table Remark | text: Str {
-  nothing    | ""
-  bare       | "# use ssl here"
-  apostrophe | "# don't use ssl here"
-  quoted     | `# "use ssl here"`
-}
-
-// Two unclear phrases on one line can make a well-formed string, so each line has at most one.
-data WrittenLine { before: List<Phrase>, any_phrase: Phrase, after: List<Phrase>, remark: Remark }
-
-fn WrittenLine.text(self) -> Text {
-  phrases = @before.filter(it => it.is_clear) + [@any_phrase] + @after.filter(it => it.is_clear)
-  "{phrases.map(it => it.text).join(" ")} {@remark.text}\n"
-}
-
-test "a file is left alone, or has just its keys rewritten, as its writer meant them" (
-  lines: [WrittenLine],
-) with scenarios {
-  with_tool(() => {
-    text = lines.map(line => line.text()).join("")
-    write_file("t/a", text)
-    run = run_command("--write table t")
-    migrated = read_file("t/a") else panic("the file is never removed")
-    expect migrated.count("use ssl here") == text.count("use ssl here")
-    if run.exit_code != 0 { expect run.exit_code == 1 and migrated == text }
-    if run.exit_code == 0 { expect migrated == text.replace("ssl on", "tls on") }
-    if lines.all(line => line.any_phrase.is_clear) { expect run.exit_code == 0 }
-  })
-}
-
-test "a key in a string that's nested in another is in doubt" with scenarios {
-  with_tool(() => {
-    line = each(
-      `MSG="$(printf "%s: ssl is off" "$HOST")"`,
-      `args = "${join(" ", ["--with ssl", var.x])}"`,
-    )
-
-    expect_doubt("{line}\n", 1)
-  })
-}
-
-test "a key in a long string that opens right after a word is in doubt" with scenarios {
-  with_tool(() => {
-    (line_number, text) = each(
-      (2, "BANNER=$'Welcome.\nTurn ssl off in your client'\n"),
-      (2, "banner = f'''Welcome.\nTurn ssl off\nbefore Monday.'''\n"),
-      (2, "$motd = $host.' is moving.\nTurn ssl off\nbefore Monday.';\n"),
-      (3, "ssl on\nBANNER=$'Welcome.\nTurn ssl off in your client'\n"),
-    )
-
-    expect_doubt(text, line_number)
-  })
-}
-
-test "a key in a string or a comment that opens after a comment's mark is in doubt" with scenarios {
-  with_tool(() => {
-    (style, text) = each(
-      ("hash", "[ $# -eq 0 ] && echo \"Usage:\nturn ssl off\nfirst\"\necho \"# done\"\n"),
-      ("c", "[ $# -eq 0 ] && echo \"Usage:\nturn ssl off\nfirst\"\necho \"# done\"\n"),
-      ("c", "#include \"a.conf\" /* was:\nssl on;\n*/\n"),
-      ("c", "url http://a; /* was:\nssl on;\n*/\n"),
-    )
-
-    expect_doubt(text, 2, style)
-  })
-}
-
-test "apostrophes, expansions and quotes in comments put no key in doubt" with scenarios {
-  with_tool(() => {
-    write_file("t/a", "# don't edit\nssl on;  # it's old\nname 'main';\n# won't last\n")
-    write_file("t/b", "owner O'Brien\nssl on\n")
-    write_file("t/c", "root \"$\{dir}/a\" ssl \"$(pwd)\";\n")
-    write_file("t/d", "listen 80; # a 19\" rack\nssl on;\nname \"main\";\n")
-    write_file("t/e", "[ $# -eq 0 ] && echo \"Usage\"\nssl on\necho \"done\"\n")
-    expect run_command("table t") == CommandResult {
-      stdout: ["a:2", "b:2", "c:1", "d:2", "e:2"].map(place => "t/{place}: ssl -> tls\n").join(""),
-      stderr: "would rewrite 5 keys in 5 files\n",
-    }
-  })
-}
-
-test "a glob or a closed comment after a comment's mark puts no key in doubt" with scenarios {
-  with_tool(() => {
-    write_file("t/a", "// see conf.d/*.conf\nssl on;\n")
-    write_file("t/b", "#include \"a.conf\" /* old */\nssl on;\n/* the end */\n")
-    write_file("t/c", "url \"http://a\"; /* was:\nssl on;\n*/ ssl off;\n")
-    expect run_command("--comments c table t") == CommandResult {
-      stdout: "t/a:2: ssl -> tls\nt/b:2: ssl -> tls\nt/c:3: ssl -> tls\n",
-      stderr: "would rewrite 3 keys in 3 files\n",
-    }
-  })
-}
-
-test "a file that's refused for another reason too keeps that message" with scenarios {
-  with_tool(() => {
-    (rest, reason) = each(
-      ("banner \"open\n", never_closed),
-      ("x = b'a ssl b'\n", in_doubt),
-      ("banner \"one\ntwo\" ssl\n", spans_lines),
-    )
-
-    expect_refused(`MSG="$(printf "- ssl")"` + "\n{rest}", 2, reason)
-  })
-}
-
-// What a quote or a bracket that has no partner on its line might be taken to do.
-type Stray = no_stray | opens | closes
-
-// Lines of ordinary files. Each `ssl on` is a key.
-table Everyday | text: Str                          | stray: Stray {
-  key          | "ssl on"                           | :no_stray
-  contraction  | "ssl on;  # it's old"              | :no_stray
-  plural       | "# the users' files"               | :closes
-  inches       | `listen 80; # a 19" rack`          | :closes
-  wrapped      | "# \"one\n# two\""                 | :no_stray
-  apostrophe   | "owner O'Brien"                    | :opens
-  names        | `name 'main' "main";`              | :no_stray
-  paths        | `root '/www' "/www";`              | :no_stray
-  empty        | `name = '' "";`                    | :no_stray
-  expansions   | `root "${dir}/a" ssl on "$(pwd)";` | :no_stray
-  nested       | `DIR="$(dirname "$0")" ssl on`     | :no_stray
-  password     | `password "pa$(word"`              | :opens
-  usage        | `[ $# -eq 0 ] && echo "Usage"`     | :no_stray
-  glob         | "// see conf.d/*.conf"             | :no_stray
-  include      | `#include "a.conf" /* old */`      | :no_stray
-  block        | "/* the end */ ssl on"             | :no_stray
-}
-
-fn text_of(lines: [Everyday]) -> Text { lines.map(line => "{line.text}\n").join("") }
-
-// The file is refused wherever `hidden` stands in it. So that it's not just for a string that spans
-// lines, those are allowed.
-fn expect_kept(before: [Everyday], hidden: Str, after: [Everyday]) {
-  text = "{text_of(before)}{hidden}\n{text_of(after)}"
-  write_file("t/a", text)
-  run = run_command("--write --long-strings --comments c table t")
-  expect read_file("t/a") == text
-  expect run.exit_code == 1 and run.stdout == ""
-}
-
-// What a string or a comment may hold.
-table Message | text: Str {
-  words       | "use ssl here"
-  format      | "%s: ssl is off"
-  brackets    | ":) ssl (or} not"
-  escapes     | `- \" \' ssl \\`
-  first_line  | "- ssl\nis off"
-  middle_line | "Welcome.\nTurn ssl off\nbefore Monday."
-  last_line   | "\nTurn ssl off: "
-  own_line    | "\nssl\n"
-}
-
-// Code inside a string, where STRING stands for a string of its own.
-table Substitution | text: Str {
-  command          | `$(printf STRING "$HOST")`
-  second_argument  | `$(printf "%s)" $(pwd) STRING)`
-  inner_command    | `$(echo "$(echo "-")" STRING)`
-  default_value    | `${MSG:-STRING}`
-  terraform        | `${join(" ", [STRING, var.x])}`
-  ruby             | `#{t({ a: 1 }, STRING)}`
-  jinja            | `{{ lookup(STRING) }}`
-  backticks        | "`echo STRING`"
-}
-
-test "no key is rewritten in a string that's nested in another" (
-  before: [Everyday],
-  earlier_in_string: Substitution?,
-  substitution: Substitution,
-  message: Message,
-  after: [Everyday],
-) with scenarios {
-  with_tool(() => {
-    lead = earlier_in_string.map(it => it.text.replace("STRING", `"-"`)) else ""
-    code = substitution.text.replace("STRING", "\"{message.text}\"")
-    expect_kept(before, "MSG=\"{lead} {code}\"", after)
-  })
-}
-
-// Strings whose opening quote follows a word, a `$` or a `.`, where TEXT stands for what they hold.
-table Prefixed       | text: Str {
-  shell              | `BANNER=$'TEXT'`
-  option             | `git commit -m'TEXT' # it's done`
-  sql                | `SELECT E'it''s TEXT';`
-  python             | `banner = f'''TEXT'''`
-  python_with_quotes | `banner = rf'''"It's" 'a' TEXT it's over'''`
-  php                | `$motd = $host.' TEXT';`
-  php_after_string   | `$motd = 'On '.$host.', '.$day.' TEXT';`
-  php_second_part    | "$motd = $host.' is moving\non '.$day.' TEXT'.$end;"
-  not_ascii          | `café'TEXT'`
-}
-
-test "no key is rewritten in a string that opens right after a word" (
-  before: [Everyday],
-  prefixed: Prefixed,
-  message: Message,
-  after: [Everyday],
-) with scenarios {
-  with_tool(() => expect_kept(before, prefixed.text.replace("TEXT", message.text), after))
-}
-
-// The starts of lines that have a comment's mark, but no comment.
-table Lead | text: Str {
-  count    | "[ $# -eq 0 ] && echo"
-  lengths  | `echo ${#a} ${#b}`
-  include  | `#include "a.conf"`
-  spaced   | "# define MESSAGE"
-  color    | "color: #fff; owner: O'Brien; note:"
-  url      | "url http://a;"
-}
-
-// Strings and comments that span lines, where TEXT stands for more of what they hold.
-table Enclosure   | text: Str {
-  double          | "\"Usage:\nTEXT\""
-  single          | "'Usage:\nTEXT'"
-  prefixed        | "$'Usage:\nTEXT'"
-  triple          | "\"\"\"Usage: \"a\"\nTEXT.\"\"\""
-  ends_after_mark | "\"Usage:\nTEXT #5\""
-  before_another  | "\"Usage:\nTEXT\"; echo \"# done\""
-  block           | "/* was:\nTEXT */"
-  block_with_glob | "/* it's\nTEXT conf.d/*.conf\n*/"
-}
-
-test "no key is rewritten in a string or a comment that opens after a comment's mark" (
-  before: [Everyday],
-  lead: Lead,
-  enclosure: Enclosure,
-  message: Message,
-  after: [Everyday],
-) with scenarios {
-  with_tool(() => {
-    expect_kept(before, "{lead.text} {enclosure.text.replace("TEXT", message.text)}", after)
-  })
-}
-
-// One stray mark may open a string that another closes, so a file has just one of the two kinds.
-test "a file of everyday lines is migrated" (lines: [Everyday]) with scenarios {
-  with_tool(() => {
-    style = each("hash", "c")
-    left_out = each(Stray.opens, Stray.closes)
-    text = text_of(lines.filter(line => line.stray != left_out))
-    write_file("t/a", text)
-    expect run_command("--write --comments {style} table t").exit_code == 0
-    expect read_file("t/a") == text.replace("ssl on", "tls on")
   })
 }
 
