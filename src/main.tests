@@ -7,7 +7,6 @@ import unix { Stderr }
 import server/scenarios {
   CommandResult, check_all_or_nothing, check_concurrent, read_file, run_command, write_file,
 }
-import ./scenes/refusals { in_doubt, never_closed, refusal_note, spans_lines }
 
 const main_before = "ssl on; # ssl\nname \"log\";\nlog off;\n"
 const main_after = "tls on; # ssl\nname \"log\";\nlog_file off;\n"
@@ -38,7 +37,7 @@ pub fn with_etc(scene: fn()) {
   })
 }
 
-fn refused_run(message: Str) -> CommandResult {
+pub fn refused_run(message: Str) -> CommandResult {
   CommandResult { exit_code: 2, stderr: "migrate-directives: {message}\n" }
 }
 
@@ -467,372 +466,5 @@ test "an edit during a run is kept, unless it comes just before the rename" with
     expect outcomes.count(outcome => outcome is :lost) == 5
     outcomes.dedup()
     expect outcomes == [:migrated_too, :file_left_alone, :lost, :made_afterward]
-  })
-}
-
-// In these samples, KEY marks each place where a key has to be rewritten.
-const nginx_sample = """
-  # This site's ssl settings
-  server \{
-    listen 443;
-    KEY on;  # "ssl" isn't needed behind a proxy
-    ssl_certificate /etc/ssl/site.pem;
-    include conf.d/*.conf;
-    add_header X-Note "it's \\"ssl\\" only";
-    location ~ ^/(a|b)$ \{ KEY off; return 200 'no
-      ssl here'; }
-  }
-  """
-
-const bind_sample = """
-  /* Don't turn ssl off.
-   * See "ssl" in the manual. */
-  options \{
-    directory "/var/cache/ssl";  // ssl's own folder
-    KEY yes;  # ssl
-  };
-  """
-
-const ini_sample = """
-  \u{feff}; Don't turn ssl off.\r
-  [client]\r
-  owner = O'Brien\r
-  KEY=true ; "ssl"\r
-  banner = 'ssl; only'\r
-  """
-
-test "a file for nginx, BIND or an INI reader is migrated" with scenarios {
-  with_tool(() => {
-    (options, sample) = each(
-      ("--comments hash --long-strings", nginx_sample),
-      ("--comments c", bind_sample),
-      ("--comments ini", ini_sample),
-    )
-
-    write_file("t/a", sample.replace("KEY", "ssl"))
-    expect run_command("--write {options} table t").exit_code == 0
-    expect read_file("t/a") == sample.replace("KEY", "tls")
-  })
-}
-
-test "--comments says which comments the files have" with scenarios {
-  with_tool(() => {
-    write_file("t/a", "// ssl\n; log\n# ssl\n")
-    expect run_command("table t").stdout == "t/a:1: ssl -> tls\nt/a:2: log -> log_file\n"
-    expect run_command("--comments c table t").stdout == "t/a:2: log -> log_file\n"
-    expect run_command("--comments ini table t").stdout == "t/a:1: ssl -> tls\n"
-    expect run_command("--comments lua table t").exit_code == 2
-  })
-}
-
-test "a rule with a place leaves its key alone elsewhere" with scenarios {
-  with_tool(() => {
-    write_file(
-      "table",
-      """
-        hot_standby replica in wal_level
-        archive replica in wal_level  # also gone
-        wal_keep_segments wal_keep_size as directive
-        """,
-    )
-    write_file(
-      "t/a.conf",
-      """
-        wal_level = hot_standby  # or archive
-        hot_standby = on
-        wal_keep_segments=64
-        label = wal_keep_segments archive
-        """,
-    )
-    write_file("t/b.conf", "hot_standby = on\n[wal_keep_segments]\nwal_level = 'archive'\n")
-    out_of_place = io.stat("t/b.conf")
-    (command, verb) = each(("table t", "would rewrite"), ("--write table t", "rewrote"))
-    expect run_command(command) == CommandResult {
-      stdout: "t/a.conf:1: hot_standby -> replica\nt/a.conf:3: wal_keep_segments -> wal_keep_size\n",
-      stderr: "{verb} 2 keys in 1 file\n",
-    }
-
-    expect io.stat("t/b.conf") == out_of_place and not io.exists("t/b.conf.bak")
-  })
-}
-
-test "a key that's out of place isn't in doubt, but counts toward the other refusals"
-    with scenarios {
-  with_tool(() => {
-    write_file("table", "ssl tls as directive\n")
-    write_file("t/a.conf", "banner \"one\ntwo\";\nlisten 443 ssl;\n")
-    write_file("t/b.conf", "owner O'Brien ssl O'Neil\nssl on\n")
-    write_file("t/c.conf", "listen 443 ssl;\nbanner \"one\n")
-    expect run_command("table t") == CommandResult {
-      exit_code: 1,
-      stdout: "t/b.conf:2: ssl -> tls\n",
-      stderr: refusal_note("t/a.conf:1", spans_lines)
-        + refusal_note("t/c.conf:2", never_closed)
-        + "would rewrite 1 key in 1 file, with 2 errors\n",
-    }
-  })
-}
-
-test "a key gets the replacement for its place, by its directive's new name" with scenarios {
-  with_tool(() => {
-    write_file(
-      "table",
-      """
-        ssl tls as directive
-        ssl secure in bind
-        spdy http2 in bind
-        listen bind as directive
-        log log_file
-        """,
-    )
-    before = """
-      server \{ listen 443 ssl spdy; ssl on; }
-      bind 8443 spdy;
-      set $a $\{ssl} ssl listen log;
-      location / \{ root x; } ssl off;
-      ssl ssl;
-      """
-    write_file("t/site.conf", before)
-    expect run_command("--write table t") == CommandResult {
-      stdout: """
-        t/site.conf:1: listen -> bind
-        t/site.conf:1: ssl -> secure
-        t/site.conf:1: spdy -> http2
-        t/site.conf:1: ssl -> tls
-        t/site.conf:2: spdy -> http2
-        t/site.conf:3: log -> log_file
-        t/site.conf:4: ssl -> tls
-        t/site.conf:5: ssl -> tls
-
-        """,
-      stderr: "rewrote 8 keys in 1 file\n",
-    }
-
-    expect read_file("t/site.conf.bak") == before
-    expect read_file("t/site.conf") == """
-      server \{ bind 443 secure http2; tls on; }
-      bind 8443 http2;
-      set $a $\{ssl} ssl listen log_file;
-      location / \{ root x; } tls off;
-      tls ssl;
-      """
-    expect run_command("--write table t") == CommandResult { stderr: "rewrote 0 keys in 0 files\n" }
-  })
-}
-
-test "two keys may swap in different places, in statements that span lines" with scenarios {
-  with_tool(() => {
-    write_file("table", "Old New as directive\nyes no in A\nno yes in B\n")
-    write_file(
-      "t/a.conf",
-      """
-        <Old yes>
-        A yes \\\r
-          Old yes no
-        B no # goes on? \\
-        Old no
-        A "x;" /* ;
-         */ yes
-        /* c */ Old
-        </Old>
-        B
-          no
-        """,
-    )
-    expect run_command("--comments c table t") == CommandResult {
-      stdout: """
-        t/a.conf:1: Old -> New
-        t/a.conf:2: yes -> no
-        t/a.conf:3: yes -> no
-        t/a.conf:4: no -> yes
-        t/a.conf:5: Old -> New
-        t/a.conf:7: yes -> no
-        t/a.conf:8: Old -> New
-        t/a.conf:9: Old -> New
-
-        """,
-      stderr: "would rewrite 8 keys in 1 file\n",
-    }
-  })
-}
-
-test "a table is refused if its places aren't understood, or its rules clash" with scenarios {
-  with_etc(() => {
-    (text, message) = each(
-      (
-        "ssl tls as directive\nspdy http2 as value\n",
-        "table:2: expected an old key and its replacement",
-      ),
-      (
-        "log log_file\nssl tls as directive\nssl secure in listen\nssl tls\n",
-        "table:4: ssl already has a replacement, on line 2",
-      ),
-      (
-        "spdy h2 in listen\nh2 quic as directive\nh2 http2 in listen\n",
-        "table:1: the replacements form a chain: spdy -> h2 -> http2",
-      ),
-      (
-        "log log_file\nspdy http2 in listen\nlisten bind as directive\n",
-        `table:2: listen is renamed to bind, so write "in bind"`,
-      ),
-    )
-
-    write_file("table", text)
-    expect run_command("table etc") == refused_run(message)
-  })
-}
-
-test "--ignore-case matches keys and HOSTs in any case, and reports the file's spelling"
-    with scenarios {
-  with_tool(() => {
-    write_file(
-      "table",
-      "KeepAlive TCPKeepAlive as directive\nwithout-password prohibit-password in PermitRootLogin\n",
-    )
-    write_file(
-      "t/sshd_config",
-      """
-        KeepAlive yes
-        keepalive yes  # Keepalive is old
-        KEEPALIVE yes
-        permitrootlogin Without-Password
-        Banner keepalive without-password
-
-        """,
-    )
-    expect run_command("--ignore-case table t") == CommandResult {
-      stdout: """
-        t/sshd_config:1: KeepAlive -> TCPKeepAlive
-        t/sshd_config:2: keepalive -> TCPKeepAlive
-        t/sshd_config:3: KEEPALIVE -> TCPKeepAlive
-        t/sshd_config:4: Without-Password -> prohibit-password
-
-        """,
-      stderr: "would rewrite 4 keys in 1 file\n",
-    }
-
-    expect run_command("table t") == CommandResult {
-      stdout: "t/sshd_config:1: KeepAlive -> TCPKeepAlive\n",
-      stderr: "would rewrite 1 key in 1 file\n",
-    }
-  })
-}
-
-test "--ignore-case changes just the listed words, and the backup has the old spellings"
-    with scenarios {
-  with_tool(() => {
-    write_file(
-      "table",
-      """
-        MaxClients MaxRequestWorkers
-        OldBlock NewBlock as directive
-        Listen Bind as directive
-        spdy http2 in Bind
-
-        """,
-    )
-    before = """
-      <oldblock a>
-        maxclients 150
-      </OLDBLOCK>
-      LISTEN 443 SPDY
-      bind 8443 Spdy
-      Header "MAXCLIENTS" spdy oldblock
-
-      """
-    write_file("t/httpd.conf", before)
-    expect run_command("--write --ignore-case table t") == CommandResult {
-      stdout: """
-        t/httpd.conf:1: oldblock -> NewBlock
-        t/httpd.conf:2: maxclients -> MaxRequestWorkers
-        t/httpd.conf:3: OLDBLOCK -> NewBlock
-        t/httpd.conf:4: LISTEN -> Bind
-        t/httpd.conf:4: SPDY -> http2
-        t/httpd.conf:5: Spdy -> http2
-
-        """,
-      stderr: "rewrote 6 keys in 1 file\n",
-    }
-
-    expect read_file("t/httpd.conf.bak") == before
-    expect read_file("t/httpd.conf") == """
-      <NewBlock a>
-        MaxRequestWorkers 150
-      </NewBlock>
-      Bind 443 http2
-      bind 8443 http2
-      Header "MAXCLIENTS" spdy oldblock
-
-      """
-    expect run_command("--write --ignore-case table t")
-      == CommandResult { stderr: "rewrote 0 keys in 0 files\n" }
-  })
-}
-
-// The last line has a Kelvin sign and a long s, which Unicode pairs with k and s.
-test "--ignore-case pairs only A to Z, and only in whole words outside strings and comments"
-    with scenarios {
-  with_tool(() => {
-    write_file("table", "ssl tls\nssl_key tls_key\nmask@2 mode\n")
-    write_file(
-      "t/a.conf",
-      """
-        SSL_Key /etc/SSL $SSL SSL_KEYS; // SSL
-        /* Ssl */ sSL 'SSL';
-        mask`2 mas\u{212a}@2 \u{17f}sl MASK@2
-
-        """,
-    )
-    expect run_command("--ignore-case --comments c table t") == CommandResult {
-      stdout: "t/a.conf:1: SSL_Key -> tls_key\nt/a.conf:2: sSL -> tls\nt/a.conf:3: MASK@2 -> mode\n",
-      stderr: "would rewrite 3 keys in 1 file\n",
-    }
-  })
-}
-
-test "with --ignore-case, an old key in any case counts toward a refusal" with scenarios {
-  with_tool(() => {
-    write_file("table", "ssl tls\n")
-    write_file("t/a.conf", "banner \"one\ntwo SSL\";\n")
-    write_file("t/b.conf", "Ssl on\n")
-    write_file("t/c.conf", "owner O'Brien SSL O'Neil\n")
-    write_file("t/d.conf", "banner \"open\nSSL on\n")
-    notes = refusal_note("t/c.conf:1", in_doubt) + refusal_note("t/d.conf:1", never_closed)
-    expect run_command("--ignore-case table t") == CommandResult {
-      exit_code: 1,
-      stdout: "t/b.conf:1: Ssl -> tls\n",
-      stderr: refusal_note("t/a.conf:1", spans_lines)
-        + "{notes}would rewrite 1 key in 1 file, with 3 errors\n",
-    }
-
-    expect run_command("--ignore-case --long-strings table t") == CommandResult {
-      exit_code: 1,
-      stdout: "t/b.conf:1: Ssl -> tls\n",
-      stderr: "{notes}would rewrite 1 key in 1 file, with 2 errors\n",
-    }
-
-    expect run_command("table t") == CommandResult { stderr: "would rewrite 0 keys in 0 files\n" }
-  })
-}
-
-test "--ignore-case refuses a place in capitals, and rules that clash in another case"
-    with scenarios {
-  with_tool(() => {
-    (text, message) = each(
-      ("ssl tls AS DIRECTIVE\n", "table:1: expected an old key and its replacement"),
-      ("ssl TLS\ntls secure\n", "table:1: the replacements form a chain: ssl -> TLS -> secure"),
-    )
-
-    write_file("table", text)
-    write_file("t/a.conf", "SSL on\n")
-    expect run_command("--ignore-case table t") == refused_run(message)
-  })
-}
-
-test "--help describes --ignore-case" with scenarios {
-  with_tool(() => {
-    expect run_command("--help").stdout.lines().any(line => {
-      line.contains("--ignore-case") and line.contains("whatever the case")
-    })
   })
 }
