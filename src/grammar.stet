@@ -4,7 +4,7 @@
 part proofs/grammar, proofs/places
 
 import ./plain
-import ./renames { Place, Table, folded }
+import ./rules { Place, Table, folded }
 import ./statements { context_at }
 import ./syntax { CommentStyle, state_at }
 
@@ -235,10 +235,10 @@ spec fn directive_start(style: CommentStyle, text: [u8], at: Int) -> Int {
 
 // Whether the word at `at` is `host`, or is a directive that the table renames to that.
 spec fn is_host_at(table: Table, style: CommentStyle, text: [u8], at: Int, host: [u8]) -> Bool {
-  is_bare_word(style, text, at, host, table.ignore_case) or any rename in table.renames {
-    rename.place is :anywhere | :directive
-      and is_same_word(rename.new_key, host, table.ignore_case)
-      and is_bare_word(style, text, at, rename.old_key, table.ignore_case)
+  is_bare_word(style, text, at, host, table.ignore_case) or any rule in table.rules {
+    rule.place is :anywhere | :directive
+      and is_same_word(rule.new_key, host, table.ignore_case)
+      and is_bare_word(style, text, at, rule.old_key, table.ignore_case)
   }
 }
 

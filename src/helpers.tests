@@ -1,6 +1,6 @@
 // What the tests of several modules share.
 import ./migration { Migrator }
-import ./renames
+import ./rules
 import ./syntax { CommentStyle }
 
 pub const sample_table = "ssl tls\nssl_key ssl_private_key\nkey k\nlog log.file"
@@ -10,7 +10,7 @@ pub fn migrator_for(
   style: CommentStyle = :hash,
   ignore_case: Bool = false,
 ) -> Migrator {
-  Migrator.new(renames.parse(table_text, ignore_case), style) else panic("the table is small")
+  Migrator.new(rules.parse(table_text, ignore_case), style) else panic("the table is small")
 }
 
 // Turns a generated byte into one of the choices.

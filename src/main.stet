@@ -5,7 +5,7 @@ import ./backups
 import ./edits
 import ./file_migration { Job, migrate_file }
 import ./migration { Migrator }
-import ./renames
+import ./rules
 import ./report { Refusal, Totals, print_rewrites, warn, warn_if_fails, warn_unlisted }
 import ./syntax { CommentStyle }
 import ./tree
@@ -67,11 +67,11 @@ claim never uses print_rewrites except [run]
 fn load_migrator(path: Path, style: CommentStyle, ignore_case: Bool) -> Migrator {
   claim if succeeds {
     result.style == style and any io.read_text(from, _) returned text {
-      from == path and renames.parse(text, ignore_case) returns table and table == result.table
+      from == path and rules.parse(text, ignore_case) returns table and table == result.table
     }
   }
 
-  table = renames.parse(io.read_text(path), ignore_case) catch renames.InvalidTable(e) {
+  table = rules.parse(io.read_text(path), ignore_case) catch rules.InvalidTable(e) {
     fail Refusal { message: "{path.display()}:{e.line_number}: {e.problem.message()}" }
   }
 

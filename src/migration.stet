@@ -4,7 +4,7 @@ part proofs/migration, proofs/listing, proofs/cases
 import extra/multi_search
 import ./grammar { line_at }
 import ./plain
-import ./renames { Place, Table, fold }
+import ./rules { Place, Table, fold }
 import ./statements { context_at, first_context }
 import ./syntax { CommentStyle, Key, State }
 
@@ -12,23 +12,21 @@ pub type Migrator {
   pub readonly table: Table,
   pub readonly style: CommentStyle,
   searcher: multi_search.Searcher,
-  indexes: Map<(List<u8>, Place), Size>,  // of the renames, by old key and place
+  indexes: Map<(List<u8>, Place), Size>,  // of the rules, by old key and place
   longest_name: Size,                     // the size of the longest old key or HOST
 }
   claim compile(@table) is some(compiled) and identical(compiled, @searcher)
-  claim every index, rename in @table.renames {
-    @indexes.get((rename.old_key, rename.place)) == index
-  }
+  claim every index, rule in @table.rules { @indexes.get((rule.old_key, rule.place)) == index }
   claim every key, index in @indexes {
-    @table.renames.get(index) is some(rename) and key == (rename.old_key, rename.place)
+    @table.rules.get(index) is some(rule) and key == (rule.old_key, rule.place)
   }
-  claim every rename in @table.renames {
-    rename.old_key.size <= @longest_name
-      and if rename.place is :values(host) { host.size <= @longest_name }
+  claim every rule in @table.rules {
+    rule.old_key.size <= @longest_name
+      and if rule.place is :values(host) { host.size <= @longest_name }
   }
 
 fn compile(table: Table) -> multi_search.Searcher? {
-  old_keys = table.renames.map(rename => rename.old_key[..])
+  old_keys = table.rules.map(rule => rule.old_key[..])
   multi_search.compile(old_keys, :longest, ignore_case: table.ignore_case)
 }
 
@@ -38,10 +36,10 @@ pub fn Migrator.new(take table: Table, style: CommentStyle) -> Migrator? {
 
   searcher = try compile(table)
   var indexes = Map<(List<u8>, Place), Size>(), longest_name = 0
-  for index, rename in table.renames {
-    indexes[(rename.old_key, rename.place)] = index
-    longest_name = max(longest_name, rename.old_key.size)
-    if rename.place is :values(host) { longest_name = max(longest_name, host.size) }
+  for index, rule in table.rules {
+    indexes[(rule.old_key, rule.place)] = index
+    longest_name = max(longest_name, rule.old_key.size)
+    if rule.place is :values(host) { longest_name = max(longest_name, host.size) }
   }
 
   Migrator { table, style, searcher, indexes, longest_name }
@@ -54,15 +52,15 @@ fn Migrator.migrated_name(self, directive: [u8]) -> [u8] {
   index = @indexes.get((fold(directive, @table.ignore_case), :directive))
     else @indexes.get((fold(directive, @table.ignore_case), :anywhere))
     else return directive
-  @table.renames[index].new_key
+  @table.rules[index].new_key
 }
 
 // Returns the place of a word that starts where the reader is, if a rule could name it.
 fn Migrator.place_at(self, reader: statements.Reader) -> Place? {
   spec context = context_at(reader.style, reader.text, reader.at)
-  claim every rename in @table.renames {
-    plain.is_in_place(@table, context, rename.place)
-      == (rename.place is :anywhere or result == rename.place)
+  claim every rule in @table.rules {
+    plain.is_in_place(@table, context, rule.place)
+      == (rule.place is :anywhere or result == rule.place)
   }
 
   if reader.part is not :body { return :directive }
@@ -72,8 +70,8 @@ fn Migrator.place_at(self, reader: statements.Reader) -> Place? {
   :values(try Key.of(fold(@migrated_name(reader.directive), @table.ignore_case)))
 }
 
-// Returns which rename applies to a match that's a whole word, if any does.
-fn Migrator.rename_for(self, found: multi_search.Match, edit reader: statements.Reader) -> Size? {
+// Returns which rule applies to a match that's a whole word, if any does.
+fn Migrator.rule_for(self, found: multi_search.Match, edit reader: statements.Reader) -> Size? {
   spec text = old reader.text
   proved require is_longest_match(@table, reader.text, found),
     reader.style == @style,
@@ -81,17 +79,17 @@ fn Migrator.rename_for(self, found: multi_search.Match, edit reader: statements.
   proved require syntax.state_at(@style, reader.text, found.start).key_may_start
   proved require syntax.is_key_end(@style, reader.text[found.end..])
   claim reader.style == @style and reader.text == text and reader.at <= found.start
-  claim result == plain.rename_due(@table, @style, text, found.start)
+  claim result == plain.rule_due(@table, @style, text, found.start)
 
   proof only_longest_applies(@table, @style, reader.text, found)
 
   // A rule with no place is the only one for its key, and needs no statements to be read.
-  rename = @table.renames[found.index]
-  proof grammar.finds_spelling(@style, reader.text, found.start, rename.old_key, @table.ignore_case)
-  if rename.place is :anywhere { return found.index }
+  rule = @table.rules[found.index]
+  proof grammar.finds_spelling(@style, reader.text, found.start, rule.old_key, @table.ignore_case)
+  if rule.place is :anywhere { return found.index }
 
   reader.read_to(found.start)
-  @indexes.get((copy rename.old_key, try @place_at(reader)))
+  @indexes.get((copy rule.old_key, try @place_at(reader)))
 }
 
 // Returns the leftmost old key that starts at or after `from`, and the longest one there.
@@ -106,13 +104,13 @@ pub fn Migrator.next_match(self, text: [u8], from: Int) -> multi_search.Match? {
 
   found = @searcher.find(text, from)
 
-  spec old_keys = @table.renames.map(rename => rename.old_key[..])
+  spec old_keys = @table.rules.map(rule => rule.old_key[..])
   prove every at in from..text.size {
-    every index in 0..@table.renames.size {
+    every index in 0..@table.rules.size {
       if occurs_at(@table, index, text, at) {
         found is some(first)
           and (first.start < at
-            or (first.start == at and first.end >= at + @table.renames[index].old_key.size))
+            or (first.start == at and first.end >= at + @table.rules[index].old_key.size))
       }
     }
   } by {
@@ -122,16 +120,16 @@ pub fn Migrator.next_match(self, text: [u8], from: Int) -> multi_search.Match? {
   found
 }
 
-// `start` and `line_number` say where the old key is in the original text, and `rename_index` is
+// `start` and `line_number` say where the old key is in the original text, and `rule_index` is
 // its rule's position in the table.
-pub data Rewrite { start: Size, line_number: Int, rename_index: Size }
+pub data Rewrite { start: Size, line_number: Int, rule_index: Size }
 
 pub data Migration { text: List<u8>, rewrites: List<Rewrite> }
 
 spec fn is_accurate(rewrite: Rewrite, table: Table, text: [u8]) -> Bool {
   rewrite.start < text.size
-    and rewrite.rename_index < table.renames.size
-    and occurs_at(table, rewrite.rename_index, text, rewrite.start)
+    and rewrite.rule_index < table.rules.size
+    and occurs_at(table, rewrite.rule_index, text, rewrite.start)
     and rewrite.line_number == line_at(text, rewrite.start)
 }
 
@@ -140,11 +138,11 @@ spec fn with_rewrites(table: Table, text: [u8], rewrites: [Rewrite]) -> [u8] {
   decreases rewrites.size
 
   last = rewrites.last() else return text
-  rename = table.renames.get(last.rename_index) else return []
-  end = last.start + rename.old_key.size
+  rule = table.rules.get(last.rule_index) else return []
+  end = last.start + rule.old_key.size
   if end > text.size { return [] }
   with_rewrites(table, text[..last.start], rewrites[..rewrites.size - 1])
-    + rename.new_key
+    + rule.new_key
     + text[end..]
 }
 
@@ -165,13 +163,13 @@ pub fn Migrator.migrate(self, text: [u8]) -> Migration {
 
   // The list has every such key and nothing else, in order and once each.
   claim every start in 0..text.size {
-    if plain.rename_due(@table, @style, text, start) is not none {
+    if plain.rule_due(@table, @style, text, start) is not none {
       any rewrite in result.rewrites { rewrite.start == start }
     }
   }
 
   claim every rewrite in result.rewrites {
-    plain.rename_due(@table, @style, text, rewrite.start) == rewrite.rename_index
+    plain.rule_due(@table, @style, text, rewrite.start) == rewrite.rule_index
   }
 
   claim every later in 0..result.rewrites.size {
@@ -213,11 +211,11 @@ pub fn Migrator.migrate(self, text: [u8]) -> Migration {
     proof only_longest_applies(@table, @style, text, found)
     if state.key_may_start
         and syntax.key_may_end(@style, text[found.end..])
-        and @rename_for(found, edit reader) is some(rename_index) {
-      proof replaces(@table, @style, text, found.start, rename_index)
-      rewrite = Rewrite { start: found.start, line_number, rename_index }
+        and @rule_for(found, edit reader) is some(rule_index) {
+      proof replaces(@table, @style, text, found.start, rule_index)
+      rewrite = Rewrite { start: found.start, line_number, rule_index }
       proof lists_key(@table, @style, text, rewrite, rewrites, migrated)
-      migrated.extend(@table.renames[rename_index].new_key)
+      migrated.extend(@table.rules[rule_index].new_key)
       rewrites.push(rewrite)
     } else {
       proof none_due_in_word(@table, @style, text, found.start, found.end)
@@ -240,7 +238,7 @@ pub fn Migrator.migrate(self, text: [u8]) -> Migration {
 pub proof fn rewrites_are_outside(migrator: Migrator, text: [u8], rewrite: Rewrite) {
   require migrator.migrate(text).rewrites.has(rewrite)
 
-  spec end = rewrite.start + migrator.table.renames[rewrite.rename_index].old_key.size
+  spec end = rewrite.start + migrator.table.rules[rewrite.rule_index].old_key.size
   claim every at in rewrite.start..=end { grammar.region_at(migrator.style, text, at) is none }
 
   grammar.key_is_outside(migrator.style, text, rewrite.start, end)
@@ -249,17 +247,17 @@ pub proof fn rewrites_are_outside(migrator: Migrator, text: [u8], rewrite: Rewri
 // A key is rewritten at just the places where the grammar has it as a word by itself, and
 // that are in its rule's place.
 pub proof fn rewrites_bare_words(migrator: Migrator, text: [u8], at: Size, index: Size) {
-  require index < migrator.table.renames.size
+  require index < migrator.table.rules.size
 
-  spec rename = migrator.table.renames[index]
-  claim (grammar.is_bare_word(migrator.style, text, at, rename.old_key, migrator.table.ignore_case)
-      and grammar.is_in_place(migrator.table, migrator.style, text, at, rename.place))
+  spec rule = migrator.table.rules[index]
+  claim (grammar.is_bare_word(migrator.style, text, at, rule.old_key, migrator.table.ignore_case)
+      and grammar.is_in_place(migrator.table, migrator.style, text, at, rule.place))
     == any rewrite in migrator.migrate(text).rewrites {
-      rewrite.start == at and rewrite.rename_index == index
+      rewrite.start == at and rewrite.rule_index == index
     }
 
   if at < text.size {
-    grammar.words_agree(migrator.style, text, at, rename.old_key, migrator.table.ignore_case)
+    grammar.words_agree(migrator.style, text, at, rule.old_key, migrator.table.ignore_case)
     grammar.places_agree(migrator.table, migrator.style, text, at, index)
     plain.only_one_applies(
       migrator.table,
@@ -276,10 +274,10 @@ pub proof fn case_hides_no_key(migrator: Migrator, text: [u8], other: [u8], at: 
   require migrator.table.ignore_case, text.lower_ascii() == other.lower_ascii()
 
   claim (any rewrite in migrator.migrate(text).rewrites {
-    rewrite.start == at and rewrite.rename_index == index
+    rewrite.start == at and rewrite.rule_index == index
   })
     == any rewrite in migrator.migrate(other).rewrites {
-      rewrite.start == at and rewrite.rename_index == index
+      rewrite.start == at and rewrite.rule_index == index
     }
 
   due_in_lower_case(migrator.table, migrator.style, text, at)

@@ -63,7 +63,7 @@ test "bytes that aren't UTF-8 are kept" {
 
 test "lines are counted inside strings and comments too" {
   rewrites = migrator_for(sample_table).migrate("ssl key\r\n# a\n\"b\n\"\n\nlog").rewrites
-  expect rewrites.map(it => (it.line_number, it.rename_index)) == [(1, 0), (1, 2), (6, 3)]
+  expect rewrites.map(it => (it.line_number, it.rule_index)) == [(1, 0), (1, 2), (6, 3)]
 }
 
 // A file is built from these pieces, so the right answer is known without reading it back. Each

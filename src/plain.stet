@@ -1,7 +1,7 @@
 // What a migration does, stated a byte at a time with no searcher. Only proofs use this.
 part proofs/plain
 
-import ./renames { Place, Table, folded, overlap }
+import ./rules { Place, Table, folded, overlap }
 import ./statements { Context, after_key, key_at, mark_of, next_context }
 import ./syntax { CommentStyle, Key, State, next_state }
 
@@ -18,11 +18,11 @@ pub spec fn is_key_at(key: [u8], style: CommentStyle, state: State, rest: [u8]) 
 
 // The name that a directive has once it's migrated.
 pub spec fn new_name(table: Table, directive: [u8]) -> [u8] {
-  index = table.renames.find_where(rename => {
-    rename.old_key == folded(directive, table.ignore_case) and overlap(rename.place, :directive)
+  index = table.rules.find_where(rule => {
+    rule.old_key == folded(directive, table.ignore_case) and overlap(rule.place, :directive)
   }) else return directive
 
-  table.renames[index].new_key
+  table.rules[index].new_key
 }
 
 // Whether a word that starts in this context is in the place.
@@ -35,39 +35,39 @@ pub spec fn is_in_place(table: Table, context: Context, place: Place) -> Bool {
   }
 }
 
-// Which of the table's renames applies at the start of `rest`.
-pub spec fn rename_at(table: Table, style: CommentStyle, context: Context, rest: [u8]) -> Int? {
-  table.renames.find_where(rename => {
-    folded(key_at(style, context.state, rest), table.ignore_case) == rename.old_key
-      and is_in_place(table, context, rename.place)
+// Which of the table's rules applies at the start of `rest`.
+pub spec fn rule_at(table: Table, style: CommentStyle, context: Context, rest: [u8]) -> Int? {
+  table.rules.find_where(rule => {
+    folded(key_at(style, context.state, rest), table.ignore_case) == rule.old_key
+      and is_in_place(table, context, rule.place)
   })
 }
 
-// Which of the table's renames applies at this position in a whole text.
-pub spec fn rename_due(table: Table, style: CommentStyle, text: [u8], at: Int) -> Int? {
+// Which of the table's rules applies at this position in a whole text.
+pub spec fn rule_due(table: Table, style: CommentStyle, text: [u8], at: Int) -> Int? {
   if at < 0 or at >= text.size { return none }
-  rename_at(table, style, statements.context_at(style, text, at), text[at..])
+  rule_at(table, style, statements.context_at(style, text, at), text[at..])
 }
 
 pub spec fn migrated(table: Table, style: CommentStyle, context: Context, rest: [u8]) -> [u8] {
   decreases rest.size
 
   if rest.size == 0 { return [] }
-  if rename_at(table, style, context, rest) is some(index) {
+  if rule_at(table, style, context, rest) is some(index) {
     word = key_at(style, context.state, rest)
-    return table.renames[index].new_key
+    return table.rules[index].new_key
       + migrated(table, style, after_key(context, word), rest[word.size..])
   }
 
   [rest[0]] + migrated(table, style, next_context(style, context, rest), rest[1..])
 }
 
-// Whether no rename applies anywhere in `rest`.
+// Whether no rule applies anywhere in `rest`.
 pub spec fn is_up_to_date(table: Table, style: CommentStyle, context: Context, rest: [u8]) -> Bool {
   decreases rest.size
 
   if rest.size == 0 { return true }
-  rename_at(table, style, context, rest) is none
+  rule_at(table, style, context, rest) is none
     and is_up_to_date(table, style, next_context(style, context, rest), rest[1..])
 }
 

@@ -6,7 +6,7 @@ import ./doubts
 import ./grammar { line_at }
 import ./migration { Migration, Migrator, has_no_match, is_longest_match }
 import ./plain
-import ./renames { Table }
+import ./rules { Table }
 import ./syntax { CommentStyle, State, is_in_string, next_state, state_at }
 
 pub table Reason | message: Str {
@@ -43,8 +43,8 @@ spec fn is_mentioned_before(
   end: Int,
 ) -> Bool {
   any at in 0..min(end, text.size) {
-    line_at(text, at) >= from_line and any rename in table.renames {
-      grammar.stands_alone(style, text, at, rename.old_key, table.ignore_case)
+    line_at(text, at) >= from_line and any rule in table.rules {
+      grammar.stands_alone(style, text, at, rule.old_key, table.ignore_case)
     }
   }
 }

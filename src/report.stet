@@ -3,7 +3,7 @@
 import io
 import printf
 import ./migration { Rewrite }
-import ./renames
+import ./rules
 
 pub const program = "migrate-directives"
 
@@ -41,19 +41,19 @@ pub fn warn_if_fails<T>(work: fn() -> T fails io.Error | Refusal) -> T? {
 }
 
 // A line of the report, such as `etc/site.conf:12: ssl -> tls`. The old word is the file's own.
-spec fn line_of(table: renames.Table, file_name: [u8], original: [u8], rewrite: Rewrite) -> [u8] {
-  rename = table.renames.get(rewrite.rename_index) else return []
-  word = original.slice(rewrite.start, rewrite.start + rename.old_key.size) else return []
+spec fn line_of(table: rules.Table, file_name: [u8], original: [u8], rewrite: Rewrite) -> [u8] {
+  rule = table.rules.get(rewrite.rule_index) else return []
+  word = original.slice(rewrite.start, rewrite.start + rule.old_key.size) else return []
   place = file_name + ":" + signed_decimal(rewrite.line_number)
-  place + ": " + word + " -> " + rename.new_key + "\n"
+  place + ": " + word + " -> " + rule.new_key + "\n"
 }
 
-spec fn report_of(table: renames.Table, file_name: [u8], found: Findings) -> [u8] {
+spec fn report_of(table: rules.Table, file_name: [u8], found: Findings) -> [u8] {
   found.rewrites.flat_map(rewrite => line_of(table, file_name, found.original, rewrite))
 }
 
 // If the form of these lines changes, `own_output.is_report_line` has to change with it.
-pub fn print_rewrites(table: renames.Table, path: Path, found: Findings) {
+pub fn print_rewrites(table: rules.Table, path: Path, found: Findings) {
   claim if succeeds {
     io.printed() == report_of(table, printf.replace_control_chars(path.display()), found)
   }
@@ -61,12 +61,12 @@ pub fn print_rewrites(table: renames.Table, path: Path, found: Findings) {
   file_name = printf.replace_control_chars(path.display())
   io.with_stdout(
     add => for rewrite in found.rewrites {
-      rename = table.renames[rewrite.rename_index]
+      rule = table.rules[rewrite.rule_index]
       add(concat([
         "{file_name}:{rewrite.line_number}: ",
-        found.original[rewrite.start..rewrite.start + rename.old_key.size],
+        found.original[rewrite.start..rewrite.start + rule.old_key.size],
         " -> ",
-        rename.new_key,
+        rule.new_key,
         "\n",
       ]))
     }

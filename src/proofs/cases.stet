@@ -34,8 +34,8 @@ proof fn context_in_lower_case(style: CommentStyle, text: [u8], at: Int) {
 
 proof fn due_in_lower_case(table: Table, style: CommentStyle, text: [u8], at: Size) {
   require table.ignore_case
-  claim plain.rename_due(table, style, text.lower_ascii(), at)
-    == plain.rename_due(table, style, text, at)
+  claim plain.rule_due(table, style, text.lower_ascii(), at)
+    == plain.rule_due(table, style, text, at)
 
   if at >= text.size { return }
   spec context = context_at(style, text, at)

@@ -2,8 +2,8 @@
 part of migration
 
 spec fn occurs_at(table: Table, index: Int, text: [u8], at: Int) -> Bool {
-  table.renames.get(index) is some(rename)
-    and grammar.is_spelled_at(text, at, rename.old_key, table.ignore_case)
+  table.rules.get(index) is some(rule)
+    and grammar.is_spelled_at(text, at, rule.old_key, table.ignore_case)
 }
 
 // A search passes over no needle, and prefers no shorter one.
@@ -43,17 +43,17 @@ proof fn search_reaches(
 // Whether no old key starts in `from..to`, even as part of a word.
 pub spec fn has_no_match(table: Table, text: [u8], from: Int, to: Int) -> Bool {
   every at in from..to {
-    every index in 0..table.renames.size { not occurs_at(table, index, text, at) }
+    every index in 0..table.rules.size { not occurs_at(table, index, text, at) }
   }
 }
 
 pub spec fn is_longest_match(table: Table, text: [u8], found: multi_search.Match) -> Bool {
-  0 <= found.index < table.renames.size
+  0 <= found.index < table.rules.size
     and occurs_at(table, found.index, text, found.start)
-    and found.end == found.start + table.renames[found.index].old_key.size
-    and every index in 0..table.renames.size {
+    and found.end == found.start + table.rules[found.index].old_key.size
+    and every index in 0..table.rules.size {
       if occurs_at(table, index, text, found.start) {
-        found.start + table.renames[index].old_key.size <= found.end
+        found.start + table.rules[index].old_key.size <= found.end
       }
     }
 }
@@ -72,10 +72,10 @@ spec fn is_up_to_date_from(table: Table, style: CommentStyle, text: [u8], at: In
     and plain.is_up_to_date(table, style, context_at(style, text, at), text[at..])
 }
 
-// Where no rename is due, the plain migration copies the text.
+// Where no rule is due, the plain migration copies the text.
 proof fn copies(table: Table, style: CommentStyle, text: [u8], from: Int, to: Int) {
   require 0 <= from <= to <= text.size
-  require every at in from..to { plain.rename_due(table, style, text, at) is none }
+  require every at in from..to { plain.rule_due(table, style, text, at) is none }
   decreases to - from
 
   claim migrated_from(table, style, text, from)
@@ -87,7 +87,7 @@ proof fn copies(table: Table, style: CommentStyle, text: [u8], from: Int, to: In
 
 proof fn none_due_in_gap(table: Table, style: CommentStyle, text: [u8], from: Int, to: Int) {
   require 0 <= from <= to <= text.size, has_no_match(table, text, from, to)
-  claim every at in from..to { plain.rename_due(table, style, text, at) is none }
+  claim every at in from..to { plain.rule_due(table, style, text, at) is none }
 }
 
 proof fn stays_in_word(style: CommentStyle, text: [u8], from: Int, to: Int) {
@@ -102,14 +102,14 @@ proof fn stays_in_word(style: CommentStyle, text: [u8], from: Int, to: Int) {
   if from < to { stays_in_word(style, text, from, to - 1) }
 }
 
-// Where a rename is due, the plain migration makes it, and goes on after the old key.
+// Where a rule is due, the plain migration makes it, and goes on after the old key.
 proof fn replaces(table: Table, style: CommentStyle, text: [u8], at: Int, index: Int) {
-  require plain.rename_due(table, style, text, at) == index
+  require plain.rule_due(table, style, text, at) == index
 
-  spec rename = table.renames[index]
-  spec end = at + rename.old_key.size
+  spec rule = table.rules[index]
+  spec end = at + rule.old_key.size
   claim migrated_from(table, style, text, at)
-    == rename.new_key + migrated_from(table, style, text, end)
+    == rule.new_key + migrated_from(table, style, text, end)
   claim not is_up_to_date_from(table, style, text, at)
 
   stays_in_word(style, text, at + 1, end)
@@ -126,7 +126,7 @@ proof fn only_longest_applies(
 
   spec is_word = syntax.state_at(style, text, found.start).key_may_start
     and syntax.is_key_end(style, text[found.end..])
-  claim if plain.rename_due(table, style, text, found.start) is some(index) {
-    is_word and table.renames[index].old_key == table.renames[found.index].old_key
+  claim if plain.rule_due(table, style, text, found.start) is some(index) {
+    is_word and table.rules[index].old_key == table.rules[found.index].old_key
   }
 }

@@ -87,37 +87,37 @@ proof fn hosts_agree(
   index: Int,
   host: [u8],
 ) {
-  require 0 <= at < text.size, 0 <= index < table.renames.size
-  require table.renames[index].place is :values(named) and named == host
+  require 0 <= at < text.size, 0 <= index < table.rules.size
+  require table.rules[index].place is :values(named) and named == host
 
   spec directive = statements.key_at(style, state_at(style, text, at), text[at..])
   claim is_host_at(table, style, text, at, host)
     == (folded(plain.new_name(table, directive), table.ignore_case) == host)
 
   words_agree(style, text, at, host, table.ignore_case)
-  prove every i in 0..table.renames.size {
-    is_bare_word(style, text, at, table.renames[i].old_key, table.ignore_case)
-        == (folded(directive, table.ignore_case) == table.renames[i].old_key)
-      and is_same_word(table.renames[i].new_key, host, table.ignore_case)
-        == (folded(table.renames[i].new_key, table.ignore_case) == host)
+  prove every i in 0..table.rules.size {
+    is_bare_word(style, text, at, table.rules[i].old_key, table.ignore_case)
+        == (folded(directive, table.ignore_case) == table.rules[i].old_key)
+      and is_same_word(table.rules[i].new_key, host, table.ignore_case)
+        == (folded(table.rules[i].new_key, table.ignore_case) == host)
   }
 }
 
 pub proof fn places_agree(table: Table, style: CommentStyle, text: [u8], at: Int, index: Int) {
-  require 0 <= at < text.size, 0 <= index < table.renames.size
+  require 0 <= at < text.size, 0 <= index < table.rules.size
 
-  spec rename = table.renames[index]
-  claim if is_bare_word(style, text, at, rename.old_key, table.ignore_case) {
-    is_in_place(table, style, text, at, rename.place)
-      == plain.is_in_place(table, context_at(style, text, at), rename.place)
+  spec rule = table.rules[index]
+  claim if is_bare_word(style, text, at, rule.old_key, table.ignore_case) {
+    is_in_place(table, style, text, at, rule.place)
+      == plain.is_in_place(table, context_at(style, text, at), rule.place)
   }
 
-  if not is_bare_word(style, text, at, rename.old_key, table.ignore_case) { return }
+  if not is_bare_word(style, text, at, rule.old_key, table.ignore_case) { return }
   reads_statements(style, text, at)
   key_is_outside(style, text, at, at + 1)
 
   spec start = directive_start(style, text, at)
-  if start < at and rename.place is :values(host) {
+  if start < at and rule.place is :values(host) {
     hosts_agree(table, style, text, start, index, host)
   }
 }

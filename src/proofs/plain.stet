@@ -22,7 +22,7 @@ proof fn found_key_is_whole(style: CommentStyle, state: State, rest: [u8]) {
   claim word.size == 0 or is_key_at(word, style, state, rest)
 }
 
-// No other rename has the same old key and applies in the same context.
+// No other rule has the same old key and applies in the same context.
 pub proof fn only_one_applies(
   table: Table,
   style: CommentStyle,
@@ -30,12 +30,12 @@ pub proof fn only_one_applies(
   rest: [u8],
   index: Int,
 ) {
-  require 0 <= index < table.renames.size
+  require 0 <= index < table.rules.size
 
-  spec rename = table.renames[index]
-  claim (rename_at(table, style, context, rest) == index)
-    == (folded(key_at(style, context.state, rest), table.ignore_case) == rename.old_key
-      and is_in_place(table, context, rename.place))
+  spec rule = table.rules[index]
+  claim (rule_at(table, style, context, rest) == index)
+    == (folded(key_at(style, context.state, rest), table.ignore_case) == rule.old_key
+      and is_in_place(table, context, rule.place))
 }
 
 // The context that a second run has, where the first had this one.
@@ -45,9 +45,9 @@ spec fn renamed(table: Table, context: Context) -> Context {
 
 // A directive's new name isn't renamed again, so its values stay in the same place.
 proof fn keeps_places(table: Table, context: Context) {
-  claim every rename in table.renames {
-    is_in_place(table, renamed(table, context), rename.place)
-      == is_in_place(table, context, rename.place)
+  claim every rule in table.rules {
+    is_in_place(table, renamed(table, context), rule.place)
+      == is_in_place(table, context, rule.place)
   }
 }
 
@@ -94,7 +94,7 @@ proof fn keeps_word(table: Table, style: CommentStyle, context: Context, word: [
 
 // Where a byte is copied, the output starts with the same key as the input, or with none.
 proof fn keeps_key(table: Table, style: CommentStyle, context: Context, rest: [u8]) {
-  require rest.size > 0, rename_at(table, style, context, rest) is none
+  require rest.size > 0, rule_at(table, style, context, rest) is none
 
   spec before = key_at(style, context.state, rest)
   spec after = key_at(style, context.state, migrated(table, style, context, rest))
@@ -110,10 +110,10 @@ proof fn keeps_key(table: Table, style: CommentStyle, context: Context, rest: [u
 
 // A second run reads a copied byte as the first did, and has nothing to rewrite there either.
 proof fn copied_byte_reads_alike(table: Table, style: CommentStyle, context: Context, rest: [u8]) {
-  require rest.size > 0, rename_at(table, style, context, rest) is none
+  require rest.size > 0, rule_at(table, style, context, rest) is none
 
   spec output = migrated(table, style, context, rest)
-  claim rename_at(table, style, renamed(table, context), output) is none
+  claim rule_at(table, style, renamed(table, context), output) is none
   claim next_context(style, renamed(table, context), output)
     == renamed(table, next_context(style, context, rest))
 
@@ -154,21 +154,19 @@ proof fn replacement_is_up_to_date(
   word: [u8],
   rest: [u8],
 ) {
-  require 0 <= index < table.renames.size,
-    context.state.key_may_start,
-    syntax.is_key_end(style, rest)
-  require is_in_place(table, context, table.renames[index].place)
-  require folded(word, table.ignore_case) == table.renames[index].old_key
+  require 0 <= index < table.rules.size, context.state.key_may_start, syntax.is_key_end(style, rest)
+  require is_in_place(table, context, table.rules[index].place)
+  require folded(word, table.ignore_case) == table.rules[index].old_key
 
-  spec rename = table.renames[index]
+  spec rule = table.rules[index]
   spec next = renamed(table, after_key(context, word))
-  claim is_up_to_date(table, style, renamed(table, context), rename.new_key + rest)
+  claim is_up_to_date(table, style, renamed(table, context), rule.new_key + rest)
     == is_up_to_date(table, style, next, rest)
 
-  spec output = rename.new_key + rest
+  spec output = rule.new_key + rest
   keeps_places(table, context)
-  enters_key(style, renamed(table, context), rename.new_key, output)
-  word_is_up_to_date(table, style, next, rename.new_key[1..], rest)
+  enters_key(style, renamed(table, context), rule.new_key, output)
+  word_is_up_to_date(table, style, next, rule.new_key[1..], rest)
 }
 
 pub proof fn keeps_protected_bytes(
@@ -182,13 +180,13 @@ pub proof fn keeps_protected_bytes(
     == protected_bytes(style, context.state, rest)
 
   if rest.size == 0 { return }
-  if rename_at(table, style, context, rest) is some(index) {
-    spec rename = table.renames[index]
+  if rule_at(table, style, context, rest) is some(index) {
+    spec rule = table.rules[index]
     spec word = key_at(style, context.state, rest)
     spec after = rest[word.size..]
     spec next = after_key(context, word)
     key_is_unprotected(style, context.state, word, after)
-    key_is_unprotected(style, context.state, rename.new_key, migrated(table, style, next, after))
+    key_is_unprotected(style, context.state, rule.new_key, migrated(table, style, next, after))
     keeps_protected_bytes(table, style, next, after)
   } else {
     keeps_protected_bytes(table, style, next_context(style, context, rest), rest[1..])
@@ -200,7 +198,7 @@ pub proof fn leaves_no_old_key(table: Table, style: CommentStyle, context: Conte
   claim is_up_to_date(table, style, renamed(table, context), migrated(table, style, context, rest))
 
   if rest.size == 0 { return }
-  if rename_at(table, style, context, rest) is some(index) {
+  if rule_at(table, style, context, rest) is some(index) {
     spec word = key_at(style, context.state, rest)
     spec after = rest[word.size..]
     spec next = after_key(context, word)

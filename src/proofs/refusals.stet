@@ -19,13 +19,13 @@ proof fn only_longest_stands_alone(
         style,
         text,
         found.start,
-        table.renames[found.index].old_key,
+        table.rules[found.index].old_key,
         table.ignore_case,
       ))
 }
 
 proof fn due_key_stands_alone(table: Table, style: CommentStyle, text: [u8], at: Int) {
-  claim if plain.rename_due(table, style, text, at) is some(index) {
-    grammar.stands_alone(style, text, at, table.renames[index].old_key, table.ignore_case)
+  claim if plain.rule_due(table, style, text, at) is some(index) {
+    grammar.stands_alone(style, text, at, table.rules[index].old_key, table.ignore_case)
   }
 }

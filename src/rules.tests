@@ -1,10 +1,10 @@
-// Returns the table's renames, or why it's refused.
+// Returns the table's rules, or why it's refused.
 fn outcome(text: Str, ignore_case: Bool = false) -> Text {
   parsed = parse(text, ignore_case) catch e { return "{e.line_number}: {e.problem.message()}" }
-  parsed.renames.map(it => it.shown()).join(" ")
+  parsed.rules.map(it => it.shown()).join(" ")
 }
 
-fn Rename.shown(self) -> Text {
+fn Rule.shown(self) -> Text {
   place = match @place {
     :anywhere => ""
     :directive => "(directive)"
@@ -117,7 +117,7 @@ test "rules that clash in another case are refused just if case is ignored" {
   )
 
   expect outcome(text, ignore_case: true) == message
-  expect parse(text).renames.size == text.lines().size
+  expect parse(text).rules.size == text.lines().size
 }
 
 test "the table's own words are in lower case, even if case is ignored" {
@@ -164,7 +164,7 @@ test "each table of three rules is accepted just if they don't clash" {
       for third in rules {
         chosen = [first, second, third]
         text = chosen.map(((from, to, place)) => "{from} {to} {place}\n").join("")
-        is_accepted = (parse(text).renames.size == 3) catch _ { false }
+        is_accepted = (parse(text).rules.size == 3) catch _ { false }
         expect (text, is_accepted) == (text, is_acceptable(chosen))
       }
     }
@@ -182,8 +182,8 @@ test "if case is ignored, two rules are accepted just if they would be in lower 
   for first in rules {
     for second in rules {
       text = [first, second].map(((from, to, place)) => "{from} {to} {place}\n").join("")
-      is_accepted = (parse(text, ignore_case: true).renames.size == 2) catch _ { false }
-      is_accepted_in_lower_case = (parse(text.lower_ascii()).renames.size == 2) catch _ { false }
+      is_accepted = (parse(text, ignore_case: true).rules.size == 2) catch _ { false }
+      is_accepted_in_lower_case = (parse(text.lower_ascii()).rules.size == 2) catch _ { false }
       expect (text, is_accepted) == (text, is_accepted_in_lower_case)
     }
   }

@@ -1,4 +1,5 @@
-// The table that maps each old key to its replacement.
+// Reads and checks the table. Each of its rules has an old key, a replacement and a place where it
+// applies, so one old key may have different replacements in places that don't overlap.
 import ./syntax { Key }
 
 // Where a rule applies: anywhere, `as directive` or `in HOST`.
@@ -7,7 +8,7 @@ pub type Place = anywhere | directive | values(host: Key)
 // Whether one word could be in both places.
 pub spec fn overlap(a: Place, b: Place) -> Bool { a is :anywhere or b is :anywhere or a == b }
 
-pub data Rename { old_key: Key, new_key: Key, place: Place }
+pub data Rule { old_key: Key, new_key: Key, place: Place }
 
 // The form in which words are compared. It's in lower case if case is ignored.
 pub spec fn folded(word: [u8], ignore_case: Bool) -> [u8] {
@@ -26,32 +27,31 @@ fn Place.fold(self, ignore_case: Bool) -> Place {
   if self is :values(host) { :values(fold(host, ignore_case)) } else { self }
 }
 
-pub type Table { pub readonly renames: List<Rename>, pub readonly ignore_case: Bool }
+pub type Table { pub readonly rules: List<Rule>, pub readonly ignore_case: Bool }
   // Old keys and HOSTs are kept folded. A replacement keeps its spelling.
-  claim every rename in @renames {
-    folded(rename.old_key, @ignore_case) == rename.old_key
-      and if rename.place is :values(host) { folded(host, @ignore_case) == host }
+  claim every rule in @rules {
+    folded(rule.old_key, @ignore_case) == rule.old_key
+      and if rule.place is :values(host) { folded(host, @ignore_case) == host }
   }
   // No replacement is itself replaced in the same place, so there's no chain and no cycle.
-  claim every first in @renames {
-    every second in @renames {
+  claim every first in @rules {
+    every second in @rules {
       if overlap(first.place, second.place) {
         folded(first.new_key, @ignore_case) != second.old_key
       }
     }
   }
   // No key has two replacements in one place.
-  claim every i in 0..@renames.size {
-    every j in 0..@renames.size {
-      if @renames[i].old_key == @renames[j].old_key
-          and overlap(@renames[i].place, @renames[j].place) {
+  claim every i in 0..@rules.size {
+    every j in 0..@rules.size {
+      if @rules[i].old_key == @rules[j].old_key and overlap(@rules[i].place, @rules[j].place) {
         i == j
       }
     }
   }
   // Each HOST is a name that its directive keeps.
-  claim every first in @renames {
-    every second in @renames {
+  claim every first in @rules {
+    every second in @rules {
       if first.place is :values(host) and overlap(second.place, :directive) {
         second.old_key != host
       }
@@ -81,7 +81,7 @@ pub fn Problem.message(self) -> Text {
 }
 
 // A rule as the table spells it.
-data Row { rename: Rename, line_number: Int }
+data Row { rule: Rule, line_number: Int }
 
 // The rules that have been read, in order, and the first for each old key. The maps' keys are
 // folded.
@@ -91,8 +91,8 @@ type Rows {
   firsts: Map<List<u8>, Row> = Map(),
 }
   claim every key, row in @all {
-    key.0 == folded(row.rename.old_key, @ignore_case)
-      and key.1 == row.rename.place.fold(@ignore_case)
+    key.0 == folded(row.rule.old_key, @ignore_case)
+      and key.1 == row.rule.place.fold(@ignore_case)
       and @firsts.has(key.0)
   }
 
@@ -112,8 +112,8 @@ fn Rows.overlapping(self, key: [u8], place: Place) -> read Row? {
 }
 
 fn Rows.add(edit self, row: Row) {
-  key = fold(row.rename.old_key, @ignore_case)
-  @all[(copy key, row.rename.place.fold(@ignore_case))] = row
+  key = fold(row.rule.old_key, @ignore_case)
+  @all[(copy key, row.rule.place.fold(@ignore_case))] = row
   if not @firsts.has(key) { @firsts[key] = row }
 }
 
@@ -133,42 +133,42 @@ pub fn parse(text: Str, ignore_case: Bool = false) -> Table {
     (content, _) = line.cut('#')
     if content.is_blank() { continue }
 
-    rename = parse_rename(content) catch problem { fail InvalidTable { line_number, problem } }
-    if rows.overlapping(rename.old_key, rename.place) is some(first) {
-      problem = Problem.repeated(rename.old_key.utf8_lossy(), first.line_number)
+    rule = parse_rule(content) catch problem { fail InvalidTable { line_number, problem } }
+    if rows.overlapping(rule.old_key, rule.place) is some(first) {
+      problem = Problem.repeated(rule.old_key.utf8_lossy(), first.line_number)
       fail InvalidTable { line_number, problem }
     }
 
-    rows.add(Row { rename, line_number })
+    rows.add(Row { rule, line_number })
   }
 
   for _, row in rows.all {
-    if rows.overlapping(row.rename.new_key, row.rename.place) is not none {
-      fail InvalidTable { line_number: row.line_number, problem: trace_from(row.rename, rows) }
+    if rows.overlapping(row.rule.new_key, row.rule.place) is not none {
+      fail InvalidTable { line_number: row.line_number, problem: trace_from(row.rule, rows) }
     }
   }
 
   for _, row in rows.all {
-    if row.rename.place is :values(host) and rows.overlapping(host, :directive) is some(other) {
-      problem = Problem.renamed_host(host.utf8_lossy(), other.rename.new_key.utf8_lossy())
+    if row.rule.place is :values(host) and rows.overlapping(host, :directive) is some(other) {
+      problem = Problem.renamed_host(host.utf8_lossy(), other.rule.new_key.utf8_lossy())
       fail InvalidTable { line_number: row.line_number, problem }
     }
   }
 
-  renames =
-    rows.all.map((key, row) => Rename { old_key: key.0, new_key: row.rename.new_key, place: key.1 })
-  Table { renames, ignore_case }
+  rules =
+    rows.all.map((key, row) => Rule { old_key: key.0, new_key: row.rule.new_key, place: key.1 })
+  Table { rules, ignore_case }
 }
 
-fn parse_rename(content: Str) -> Rename {
+fn parse_rule(content: Str) -> Rule {
   match content.words().list() {
-    [from, to] => Rename { old_key: parse_key(from), new_key: parse_key(to), place: :anywhere }
-    [from, to, "as", "directive"] => Rename {
+    [from, to] => Rule { old_key: parse_key(from), new_key: parse_key(to), place: :anywhere }
+    [from, to, "as", "directive"] => Rule {
       old_key: parse_key(from),
       new_key: parse_key(to),
       place: :directive,
     }
-    [from, to, "in", host] => Rename {
+    [from, to, "in", host] => Rule {
       old_key: parse_key(from),
       new_key: parse_key(to),
       place: :values(parse_key(host)),
@@ -181,13 +181,13 @@ fn parse_key(word: Str) -> Key { Key.of(copy word.bytes) else fail Problem.not_a
 
 // Follows the replacements until they end or come back to a key, to show the operator the whole
 // chain or cycle.
-fn trace_from(first: Rename, rows: Rows) -> Problem {
+fn trace_from(first: Rule, rows: Rows) -> Problem {
   var keys: List<Text> = [first.old_key.utf8_lossy()]
   var seen = Set.of([fold(first.old_key, rows.ignore_case)]), last = first
   loop {
     keys.push(last.new_key.utf8_lossy())
     if not seen.add(fold(last.new_key, rows.ignore_case)) { return :cycle(keys) }
     next = rows.overlapping(last.new_key, last.place) else return :chain(keys)
-    last = next.rename
+    last = next.rule
   }
 }
