@@ -1,5 +1,5 @@
 // Migrates the text of one file.
-part proofs/migration, proofs/listing, proofs/cases
+part proofs/migration, proofs/listing, proofs/letter_case
 
 import extra/multi_search
 import ./grammar { line_at }

@@ -61,7 +61,7 @@ pub type Table { pub readonly rules: List<Rule>, pub readonly ignore_case: Bool 
 pub data InvalidTable { line_number: Int, problem: Problem }
 
 pub type Problem =
-  | not_two_keys
+  | not_a_rule  // too few words, or a place that isn't understood
   | not_a_key(word: Text)
   | repeated(key: Text, first_line_number: Int)
   | chain(keys: List<Text>)
@@ -70,7 +70,7 @@ pub type Problem =
 
 pub fn Problem.message(self) -> Text {
   match self {
-    :not_two_keys => "expected an old key and its replacement"
+    :not_a_rule => "expected an old key and its replacement"
     :not_a_key(word) => "{word} isn't a key, which has only ASCII letters, digits and _ - . $ @"
     :repeated(key, first_line_number) =>
       "{key} already has a replacement, on line {first_line_number}"
@@ -173,7 +173,7 @@ fn parse_rule(content: Str) -> Rule {
       new_key: parse_key(to),
       place: :values(parse_key(host)),
     }
-    else => fail Problem.not_two_keys
+    else => fail Problem.not_a_rule
   }
 }
 

@@ -17,7 +17,7 @@ pub type Mark =
 pub type Part = lead | after_angle | after_end_tag | body
 
 // No mark depends on more bytes than those of `{`, a backslash and CRLF.
-const window_size = 4
+pub const window_size = 4
 
 fn joins_lines(rest: [u8]) -> Bool { rest is ['\\', '\n', ..] | ['\\', '\r', '\n', ..] }
 

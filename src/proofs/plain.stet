@@ -72,7 +72,7 @@ proof fn keeps_start(table: Table, style: CommentStyle, context: Context, rest: 
 
 // Neither a mark nor the end of a key depends on which key comes next.
 proof fn read_alike(style: CommentStyle, context: Context, a: [u8], b: [u8]) {
-  require start_alike(a, b, 4)
+  require start_alike(a, b, statements.window_size)
   claim mark_of(style, context, a) == mark_of(style, context, b)
   claim if a.size == 0 or not syntax.is_key_byte(a[0]) {
     syntax.is_key_end(style, a) == syntax.is_key_end(style, b)
@@ -118,7 +118,7 @@ proof fn copied_byte_reads_alike(table: Table, style: CommentStyle, context: Con
     == renamed(table, next_context(style, context, rest))
 
   keeps_key(table, style, context, rest)
-  keeps_start(table, style, context, rest, 4)
+  keeps_start(table, style, context, rest, statements.window_size)
   read_alike(style, context, rest, output)
 }
 
