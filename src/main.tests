@@ -41,16 +41,16 @@ pub fn refused_run(message: Str) -> CommandResult {
 }
 
 // A file that's written again gets another time or inode, even if its bytes are the same.
-fn file_stats() -> List<(Text, io.Stat)> {
-  io.walk("etc", _ => true).map(entry => (entry.name, entry.stat))
+pub fn file_stats(top: Path) -> List<(Text, io.Stat)> {
+  io.walk(top, _ => true).map(entry => (entry.name, entry.stat))
 }
 
 test "a dry run shows each rewrite with its file and line, and writes nothing" with scenarios {
   with_etc(() => {
-    stats = file_stats()
+    stats = file_stats("etc")
     expect run_command("table etc")
       == CommandResult { stdout: etc_report, stderr: "would rewrite 3 keys in 2 files\n" }
-    expect file_stats() == stats
+    expect file_stats("etc") == stats
   })
 }
 
@@ -80,10 +80,10 @@ test "each rewrite has one line of the report, whatever the file is called" with
 test "a second run writes nothing" with scenarios {
   with_etc(() => {
     expect run_command("--write table etc").exit_code == 0
-    stats = file_stats()
+    stats = file_stats("etc")
     expect run_command("--write table etc")
       == CommandResult { stderr: "rewrote 0 keys in 0 files\n" }
-    expect file_stats() == stats
+    expect file_stats("etc") == stats
   })
 }
 
@@ -93,6 +93,13 @@ test "a table that's missing or has a chain is refused" with scenarios {
     expect run_command("chain etc")
       == refused_run("chain:1: the replacements form a chain: a -> b -> c")
     expect run_command("missing etc") == refused_run("missing: no such file or folder")
+  })
+}
+
+test "a table that isn't UTF-8 is refused, even for a comment" with scenarios {
+  with_etc(() => {
+    write_file("table", concat(["ssl tls # caf", [0xe9]]))
+    expect run_command("table etc") == refused_run("table: it isn't UTF-8 text")
   })
 }
 

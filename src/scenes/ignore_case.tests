@@ -142,6 +142,10 @@ test "--ignore-case refuses a place in capitals, and rules that clash in another
     (text, message) = each(
       ("ssl tls AS DIRECTIVE\n", "table:1: expected an old key and its replacement"),
       ("ssl TLS\ntls secure\n", "table:1: the replacements form a chain: ssl -> TLS -> secure"),
+      (
+        "ssl tls\nkeepalive KeepAlive\n",
+        "table:2: the replacements form a cycle: keepalive -> KeepAlive",
+      ),
     )
 
     write_file("table", text)

@@ -1,5 +1,5 @@
 // The words, strings and comments of real configuration files, in each style of comment.
-import server/scenarios { read_file, run_command, write_file }
+import server/scenarios { CommandResult, read_file, run_command, write_file }
 import ../main { with_tool }
 
 // In these samples, KEY marks each place where a key has to be rewritten.
@@ -54,5 +54,41 @@ test "--comments says which comments the files have" with scenarios {
     expect run_command("--comments c table t").stdout == "t/a:2: log -> log_file\n"
     expect run_command("--comments ini table t").stdout == "t/a:1: ssl -> tls\n"
     expect run_command("--comments lua table t").exit_code == 2
+  })
+}
+
+test "a table and a file may each have a byte-order mark and CRLF" with scenarios {
+  with_tool(() => {
+    write_file("table", "\u{feff}# Version 2\r\nssl tls\r\nlog log_file\r\n")
+    write_file(
+      "t/my.cnf",
+      "\u{feff}ssl=on\r\n; don't log this\r\n[log]\r\nbanner = 'ssl; only' log ; ssl\r\n",
+    )
+    expect run_command("--comments ini table t") == CommandResult {
+      stdout: "t/my.cnf:1: ssl -> tls\nt/my.cnf:3: log -> log_file\nt/my.cnf:4: log -> log_file\n",
+      stderr: "would rewrite 3 keys in 1 file\n",
+    }
+  })
+}
+
+test "a key is a whole word in a URL, braces or a closing tag, but not in a path or an address"
+    with scenarios {
+  with_tool(() => {
+    write_file(
+      "t/a",
+      """
+        root /etc/ssl ssl/a C:\\ssl;
+        proxy ssl://host;
+        <ssl/>
+        set $ssl $\{ssl};
+        mail ssl@example.org
+        </ssl>
+
+        """,
+    )
+    expect run_command("table t") == CommandResult {
+      stdout: "t/a:2: ssl -> tls\nt/a:4: ssl -> tls\nt/a:6: ssl -> tls\n",
+      stderr: "would rewrite 3 keys in 1 file\n",
+    }
   })
 }

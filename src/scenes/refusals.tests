@@ -147,6 +147,18 @@ test "a file that's refused for another reason too keeps that message" with scen
   })
 }
 
+test "with --long-strings, a file that also has a hidden string is refused for that"
+    with scenarios {
+  with_tool(() => {
+    expect_refused(
+      "MSG=\"$(printf \"- ssl\")\"\nbanner \"one\ntwo\" ssl\n",
+      1,
+      in_doubt,
+      "--long-strings",
+    )
+  })
+}
+
 // What an operator might write on a line. Each `use ssl here` is in a string or a comment, whatever
 // the migrator's grammar makes of it.
 table Phrase    | text: Str                | is_clear: Bool {

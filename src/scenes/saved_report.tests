@@ -88,3 +88,14 @@ test "an earlier run's report is an ordinary file" with scenarios {
     }
   })
 }
+
+test "an earlier run's report is an ordinary file even if it ends with a summary" with scenarios {
+  with_tool(() => {
+    write_file("t/a", "tls on\n")
+    write_file("t/report", "t/a:1: ssl -> tls\nrewrote 1 key in 1 file\n")
+    expect run_command("table t") == CommandResult {
+      stdout: "t/report:1: ssl -> tls\n",
+      stderr: "would rewrite 1 key in 1 file\n",
+    }
+  })
+}

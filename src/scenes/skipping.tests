@@ -2,7 +2,7 @@
 import file_details
 import io
 import server/scenarios { CommandResult, read_file, run_command, write_file }
-import ../main { with_tool }
+import ../main { file_stats, with_tool }
 
 test "hidden files are migrated, but not the table, version control or binaries" with scenarios {
   with_tool(() => {
@@ -42,5 +42,45 @@ test "earlier backups are neither migrated nor overwritten" with scenarios {
     write_file("t/a", "ssl on")
     expect run_command(each("table t", "--write table t")).stdout == "t/a:1: ssl -> tls\n"
     for name in earlier { expect read_file("t/{name}") == "ssl {name}" }
+  })
+}
+
+test "copies and a folder named like a backup are migrated, and a second run writes nothing"
+    with scenarios {
+  with_tool(() => {
+    kept = [
+      ("t/table", "ssl tls\n"),
+      ("t/a.bak", "ssl off\n"),
+      ("t/a.bak.7", "ssl off\n"),
+      ("t/logo.png", "ssl \u{0}"),
+      ("t/repo/.svn/entries", "ssl on\n"),
+    ]
+
+    migrated = [
+      ("t/.htaccess", "ssl on\n", "t/.htaccess.bak"),
+      ("t/a", "port 80\nssl on\n", "t/a.bak.1"),
+      ("t/a.orig", "ssl off\n", "t/a.orig.bak"),
+      ("t/old.bak/b", "ssl on\n", "t/old.bak/b.bak"),
+    ]
+
+    for (name, text) in kept { write_file(name, text) }
+    for (name, text, _) in migrated { write_file(name, text) }
+    note = "migrate-directives: skipped t/logo.png: it's binary\n"
+    expect run_command("--write t/table t") == CommandResult {
+      stdout: [".htaccess:1", "a:2", "a.orig:1", "old.bak/b:1"]
+        .map(place => "t/{place}: ssl -> tls\n")
+        .join(""),
+      stderr: "{note}rewrote 4 keys in 4 files\n",
+    }
+
+    for (name, text) in kept { expect read_file(name) == text }
+    for (name, text, backup) in migrated {
+      expect read_file(name) == text.replace("ssl", "tls") and read_file(backup) == text
+    }
+
+    stats = file_stats("t")
+    expect run_command("--write t/table t")
+      == CommandResult { stderr: "{note}rewrote 0 keys in 0 files\n" }
+    expect file_stats("t") == stats
   })
 }
