@@ -1,4 +1,4 @@
-// Looks for the strings and comments that the grammar doesn't see, by the rules in README.md. The
+// Looks for the strings and comments that the grammar doesn't see, as README.md describes. The
 // text can't settle where they are, so it's read a second time, and whatever may be one is taken
 // for one.
 import ./syntax { CommentStyle, State, next_state }

@@ -5,8 +5,8 @@ import ./backups
 import ./edits
 import ./file_migration { Job, migrate_file }
 import ./migration { Migrator }
-import ./rules
 import ./report { Refusal, Totals, print_rewrites, warn, warn_if_fails, warn_unlisted }
+import ./rules
 import ./syntax { CommentStyle }
 import ./tree
 

@@ -1,4 +1,6 @@
 // Refuses a text if its quotes make it unsafe to say what's inside a string or a comment.
+// `survey` finds a string that's never closed or that spans lines, which is a refusal if
+// `has_old_key` finds a key that it could affect. doubts.stet finds a key in doubt.
 part proofs/refusals
 
 import extra/multi_search
